@@ -1,0 +1,24 @@
+# Notes
+
+## Open questions about the spec
+- **What about a charity that rates every skill 0, a budget of 0, or a skill with 0 hours?** Each is
+  refused, with a message that names it. The first charity can't spend its budget on anything that
+  it wants. The second could be the only one to want a skill, and then no price would give those
+  hours out. The third has no single price.
+- **What about a skill that nobody wants?** The spec says both that "every skill is fully taken" and
+  that "every wanted hour is given out". The program follows the second: a skill that every charity
+  rates 0 has the price 0, and its hours stay with the company.
+- **Can an hour be split?** Yes. Exact clearing prices don't always exist for whole hours.
+- **Who gets what in a tie?** The prices are unique, but when several skills are equally good value
+  there can be several ways to share the hours. The program prints one. It's always the same one for
+  the same sheet, but it may change if rows or columns are reordered.
+
+## Rules that must always hold
+1. Each charity spends exactly its budget.
+2. Every hour of a skill that somebody wants is given out exactly once.
+3. Nobody receives a skill when another would give them more usefulness per point.
+4. Multiplying all of one charity's ratings by the same number changes no price.
+5. No charity could have bought more usefulness with its budget, so none would rather have the hours
+   of a charity whose budget is no larger.
+6. The numbers are exact. A rounded one is only ever shown beside the exact one, marked "about".
+7. The reason given for each skill that a charity didn't receive is true.
