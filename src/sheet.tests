@@ -1,0 +1,53 @@
+const top = "charity,budget,design,carpentry\nhours,,40,20\n"
+
+fn mistake_in(text: Str) -> Text {
+  _ = read_market(text) catch mistake { return "{mistake.line}: {mistake.message}" }
+  "no mistake"
+}
+
+test "reads the skills, the budgets and the ratings" {
+  found = read_market(top + "Food Bank,12.5,0.5,2/3\nShelter,100,0,7\n")
+  expect found.skills.map(skill => "{skill.name} {numerals.show(skill.hours)}")
+    == ["design 40", "carpentry 20"]
+  expect found.charities.map(charity => "{charity.name} {numerals.show(charity.budget)}")
+    == ["Food Bank 12.5", "Shelter 100"]
+  expect found.charities.map(charity => numerals.show(charity.rating(0))) == ["0.5", "0"]
+  expect found.charities.map(charity => numerals.show(charity.rating(1)))
+    == ["2/3 (about 0.667)", "7"]
+}
+
+test "accepts what a spreadsheet saves, and columns lined up by hand" {
+  plain = read_market(top + "\"Food, Inc\",1,2,3")
+  saved =
+    "\u{feff}Charity,Budget,design,carpentry\r\nHours,,40,20\r\n,,,\r\n\"Food, Inc\",1,2,3\r\n"
+  lined_up = "charity, budget, design, carpentry\nhours, , 40, 20\n \n\"Food, Inc\", 1, 2, 3\n"
+  expect read_market(each(saved, lined_up)) == plain
+}
+
+test "a mistake in the first two rows" {
+  bad_header = `1: the first row must be "charity,budget," and then the skills' names`
+  expect mistake_in("") == "1: the sheet is empty"
+  expect mistake_in(each("charity", "charity,budget", "name,points,design")) == bad_header
+  expect mistake_in("charity,budget,a") == "1: a row of hours must follow the header"
+  expect mistake_in("charity,budget,a\n" + each("Shelter,5,1", "hours,5,1"))
+    == `2: the second row must be "hours", an empty cell and each skill's hours`
+  expect mistake_in("charity,budget,a\nhours,")
+    == "2: expected 3 cells, as in the header, but found 2"
+  expect mistake_in("charity,budget,a,\nhours,,1,1") == "1: a skill has no name"
+  expect mistake_in("charity,budget,a,A\nhours,,1,1") == "1: the skill A is listed twice"
+  expect mistake_in("charity,budget,a\nhours,,0") == "2: the hours of a must be more than 0"
+  expect mistake_in(top) == "2: at least one charity must follow the hours"
+}
+
+test "a mistake in a charity's row" {
+  not_number = "must be a number such as 0, 12, 7.5 or 25/3, not"
+  expect mistake_in(top + "A,1,1,1,1") == "3: expected 4 cells, as in the header, but found 5"
+  expect mistake_in(top + ",1,1,1") == "3: a charity has no name"
+  expect mistake_in(top + "Café,1,1,1\n\nCAFÉ,1,1,1") == "5: the charity CAFÉ is listed twice"
+  expect mistake_in(top + "A,0.0,1,1") == "3: the budget of A must be more than 0"
+  expect mistake_in(top + "A,-5,1,1") == "3: the budget of A {not_number} \"-5\""
+  expect mistake_in(top + "A,5,1,") == "3: the rating of carpentry by A {not_number} \"\""
+  expect mistake_in(top + "A,5,0,0")
+    == "3: A rates every skill 0, so it has nothing to spend its budget on"
+  expect mistake_in(top + "\"A,5,1,1") == "3: a quote isn't closed"
+}
