@@ -42,6 +42,10 @@ pub fn Fraction.is_below(self, other: Fraction) -> Bool {
   @numerator.mul(other.denominator).compare(other.numerator.mul(@denominator)) < 0
 }
 
+pub fn least(a: Fraction, b: Fraction) -> Fraction {
+  if b.is_below(a) { b } else { a }
+}
+
 pub fn Fraction.add(self, other: Fraction) -> Fraction {
   sum = @numerator.mul(other.denominator).add(other.numerator.mul(@denominator))
   Fraction(sum, @denominator.mul(other.denominator))

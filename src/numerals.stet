@@ -46,11 +46,11 @@ fn exact_decimal(number: Fraction) -> Text? {
 fn rounded_decimal(number: Fraction) -> Text {
   require not number.is_zero()
 
+  denominator = number.denominator.to_integer()
   var places: Size = rounded_places
   loop {
     scaled = number.numerator.mul(power_of_ten(places)).to_integer()
-    units = scaled.div_rounded(number.denominator.to_integer(), :half_up)
-      else panic("a denominator isn't 0")
+    units = scaled.div_rounded(denominator, :half_up) else panic("a denominator isn't 0")
     if units.decimal().size >= significant_digits { return with_point(units.magnitude, places) }
     places += 1
   }
