@@ -15,11 +15,15 @@ const small_report = """
   carpentry  1      3
   juggling   5      0 (nobody wants it, so the company keeps these hours)
 
-  Library spends 7 points.
+  Library spends 7 points, at 6/7 (about 0.857) usefulness per point.
     3 hours of design, for 7 points.
+    No carpentry: rated 1, it gives only 1/3 (about 0.333) per point. Its price would have to fall to 7/6 (about 1.17).
+    No juggling: rated 0, so it's of no use at any price.
 
-  Shelter spends 3 points.
+  Shelter spends 3 points, at 4/3 (about 1.33) usefulness per point.
     1 hour of carpentry, for 3 points.
+    No design: rated 0, so it's of no use at any price.
+    No juggling: rated 0, so it's of no use at any price.
 
   """
 

@@ -5,6 +5,7 @@ import ./clearing { Outcome }
 import ./fraction { Fraction }
 import ./market { Market }
 import ./numerals { show }
+import ./reasons { Reason }
 
 fn with_unit(number: Fraction, unit: Str) -> Text {
   is_one = number == Fraction.whole(fraction.one())
@@ -27,20 +28,54 @@ fn price_table(market: Market, outcome: Outcome) -> Text {
   unicode.format_table(rows, [])
 }
 
-fn charity_lines(market: Market, outcome: Outcome, at: Size) -> List<Text> {
-  charity = market.charities[at]
-  var lines: List<Text> = ["{charity.name} spends {with_unit(charity.budget, "point")}."]
-  for position, skill in market.skills {
-    hours = outcome.hours_of(at, position)
-    if hours.is_zero() { continue }
-    cost = hours.mul(outcome.price(position))
-    lines.push("  {with_unit(hours, "hour")} of {skill.name}, for {with_unit(cost, "point")}.")
+fn purchase(market: Market, outcome: Outcome, charity: Size, skill: Size) -> Text {
+  hours = outcome.hours_of(charity, skill)
+  cost = hours.mul(outcome.price(skill))
+  "{with_unit(hours, "hour")} of {market.skills[skill].name}, for {with_unit(cost, "point")}."
+}
+
+fn explanation(
+  market: Market,
+  outcome: Outcome,
+  charity: Size,
+  skill: Size,
+  reason: Reason,
+) -> Text {
+  rated = "No {market.skills[skill].name}: rated {show(market.charities[charity].rating(skill))}"
+  match reason {
+    :no_use => "{rated}, so it's of no use at any price."
+    :tied => "{rated}, it's just as good value, so a swap would gain nothing."
+    :worse_value(break_even) => {
+      value = reasons.usefulness_per_point(market, outcome, charity, skill)
+      "{rated}, it gives only {show(value)} per point. Its price would have to fall to {show(break_even)}."
+    }
+  }
+}
+
+fn charity_lines(market: Market, outcome: Outcome, charity: Size) -> List<Text> {
+  proved require clearing.clears(market, outcome) and charity < market.charities.size
+
+  buyer = market.charities[charity]
+  bought = reasons.first_received(market, outcome, charity)
+  best = show(reasons.usefulness_per_point(market, outcome, charity, bought))
+  heading =
+    "{buyer.name} spends {with_unit(buyer.budget, "point")}, at {best} usefulness per point."
+  var purchases = List<Text>(), explanations = List<Text>()
+  for skill, hours in outcome.hours[charity] {
+    if hours.is_zero() {
+      reason = reasons.why_not(market, outcome, charity, skill, bought)
+      explanations.push("  {explanation(market, outcome, charity, skill, reason)}")
+    } else {
+      purchases.push("  {purchase(market, outcome, charity, skill)}")
+    }
   }
 
-  lines
+  [heading] + purchases + explanations
 }
 
 pub fn write(market: Market, outcome: Outcome) -> Text {
+  proved require clearing.clears(market, outcome)
+
   var report = price_table(market, outcome)
   for charity in 0..market.charities.size {
     report += "\n"
