@@ -1,5 +1,5 @@
 // Small facts that several proofs share.
-import ./clearing { Outcome, clears, given_out, price, received }
+import ./clearing { Outcome, clears, given_out, is_as_good, price, rating, received }
 import ./market { Market }
 
 // If a/b >= c/d and c/d >= e/f, then a/b >= e/f.
@@ -12,10 +12,50 @@ pub proof fn ratios_are_ordered(a: Int, b: Int, c: Int, d: Int, e: Int, f: Int) 
   prove (a * f) * d >= (e * b) * d
 }
 
+// If a/b == c/d and e/f == c/d, then a/b == e/f.
+pub proof fn ratios_are_equal(a: Int, b: Int, c: Int, d: Int, e: Int, f: Int) {
+  require b >= 0, d > 0, f >= 0, a * d == c * b, e * d == c * f
+  claim a * f == e * b
+
+  ratios_are_ordered(a, b, c, d, e, f)
+  ratios_are_ordered(e, f, c, d, a, b)
+}
+
+pub proof fn sum_of_weighted_difference(
+  xs: [Int],
+  a: Int,
+  f: fn(Int) -> Int,
+  b: Int,
+  g: fn(Int) -> Int,
+  difference: fn(Int) -> Int,
+) {
+  require every x in xs { difference(x) == a * f(x) - b * g(x) }
+  claim xs.sum(difference) == a * xs.sum(f) - b * xs.sum(g)
+
+  sum_scaled(xs, a, f, x => a * f(x))
+  sum_scaled(xs, b, g, x => b * g(x))
+}
+
 pub proof fn nothing_is_received_free(market: Market, outcome: Outcome, charity: Int, skill: Int) {
   require clears(market, outcome), received(outcome, charity, skill) > 0
   claim price(outcome, skill) > 0
 
   prove range_list(0, outcome.hours.size)[charity] == charity
   prove given_out(outcome, skill) >= received(outcome, charity, skill)
+}
+
+pub proof fn nothing_useless_is_received(
+  market: Market,
+  outcome: Outcome,
+  charity: Int,
+  skill: Int,
+) {
+  require clears(market, outcome), received(outcome, charity, skill) > 0
+  claim rating(market, charity, skill) > 0
+
+  nothing_is_received_free(market, outcome, charity, skill)
+  if market.charities[charity].ratings.find_where(each => each.value() > 0) is some(wanted) {
+    prove rating(market, charity, wanted) > 0
+    prove is_as_good(market, outcome, charity, skill, wanted)
+  }
 }

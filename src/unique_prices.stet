@@ -1,0 +1,337 @@
+// Proves that only one set of prices clears a market, and so that the scale of a charity's ratings
+// doesn't matter.
+//
+// Suppose that two outcomes clear it, and that some skills are dearer in the first. A charity that
+// buys one of those in the first outcome buys only those in the second, where they're better value
+// still. So no less is spent on them in the second. But they're fully taken in both, and cost less
+// in the second, so less is spent on them there. Both can't be true.
+import ./clearing {
+  Outcome, buys_best_value, clears, given_out, is_as_good, is_settled, is_wanted, price, rating,
+  received, spent,
+}
+import ./lemmas
+import ./market { Market }
+
+pub spec fn same_prices(first: Outcome, second: Outcome) -> Bool {
+  first.prices.size == second.prices.size and every skill in 0..first.prices.size {
+    price(first, skill) * second.denominator.value()
+      == price(second, skill) * first.denominator.value()
+  }
+}
+
+// The markets differ only in that one charity's ratings are multiplied by `times / over`. A change
+// of its `rating_denominator` just multiplies them by another number, so that's left free.
+pub spec fn is_rescaled(before: Market, after: Market, who: Int, times: Int, over: Int) -> Bool {
+  times > 0
+    and over > 0
+    and after.skills == before.skills
+    and after.charities.size == before.charities.size
+    and every charity in 0..before.charities.size {
+      after.charities[charity].budget == before.charities[charity].budget
+        and every skill in 0..before.skills.size {
+          if charity == who {
+            rating(after, charity, skill) * over == rating(before, charity, skill) * times
+          } else {
+            rating(after, charity, skill) == rating(before, charity, skill)
+          }
+        }
+    }
+}
+
+// Multiplying all of one charity's ratings by the same number changes no price.
+pub proof fn scaling_changes_no_price(
+  before: Market,
+  after: Market,
+  who: Int,
+  times: Int,
+  over: Int,
+  first: Outcome,
+  second: Outcome,
+) {
+  require is_rescaled(before, after, who, times, over), clears(before, first), clears(after, second)
+  claim same_prices(first, second)
+
+  still_clears(before, after, who, times, over, first)
+  prices_are_unique(after, first, second)
+}
+
+pub proof fn prices_are_unique(market: Market, first: Outcome, second: Outcome) {
+  require clears(market, first), clears(market, second)
+  claim same_prices(first, second)
+
+  none_is_dearer(market, first, second)
+  none_is_dearer(market, second, first)
+}
+
+proof fn still_clears(
+  before: Market,
+  after: Market,
+  who: Int,
+  times: Int,
+  over: Int,
+  outcome: Outcome,
+) {
+  require is_rescaled(before, after, who, times, over), clears(before, outcome)
+  claim clears(after, outcome)
+
+  prove every skill in 0..before.skills.size {
+    every charity in 0..before.charities.size {
+      (rating(after, charity, skill) > 0) == (rating(before, charity, skill) > 0)
+    }
+  }
+
+  prove every skill in 0..before.skills.size { is_wanted(after, skill) == is_wanted(before, skill) }
+  prove every skill in 0..before.skills.size {
+    every other in 0..before.skills.size {
+      if 0 <= who < before.charities.size and is_as_good(before, outcome, who, skill, other) {
+        is_as_good(after, outcome, who, skill, other)
+      }
+    }
+  } by {
+    scaling_keeps_order(
+      rating(before, who, skill),
+      rating(before, who, other),
+      rating(after, who, skill),
+      rating(after, who, other),
+      price(outcome, skill),
+      price(outcome, other),
+      times,
+      over,
+    )
+  }
+
+  prove every charity in 0..before.charities.size { buys_best_value(after, outcome, charity) }
+}
+
+proof fn scaling_keeps_order(
+  a: Int,
+  b: Int,
+  new_a: Int,
+  new_b: Int,
+  price_a: Int,
+  price_b: Int,
+  times: Int,
+  over: Int,
+) {
+  require times > 0, over > 0
+  claim if new_a * over == a * times and new_b * over == b * times and a * price_b >= b * price_a {
+    new_a * price_b >= new_b * price_a
+  } by {
+    mul_monotonic(b * price_a, a * price_b, times)
+    prove (new_a * price_b) * over >= (new_b * price_a) * over
+  }
+}
+
+spec fn is_dearer(first: Outcome, second: Outcome, skill: Int) -> Bool {
+  price(first, skill) * second.denominator.value()
+    > price(second, skill) * first.denominator.value()
+}
+
+// Points are counted in units of one over this.
+spec fn unit(outcome: Outcome) -> Int {
+  claim result > 0
+
+  outcome.denominator.value() * outcome.denominator.value()
+}
+
+// How much more a charity pays for a skill in the first outcome, over both outcomes' units.
+spec fn extra(first: Outcome, second: Outcome, charity: Int, skill: Int) -> Int {
+  unit(second) * (received(first, charity, skill) * price(first, skill))
+    - unit(first) * (received(second, charity, skill) * price(second, skill))
+}
+
+spec fn extra_if_dearer(first: Outcome, second: Outcome, charity: Int, skill: Int) -> Int {
+  if is_dearer(first, second, skill) { extra(first, second, charity, skill) } else { 0 }
+}
+
+spec fn extra_paid_by(first: Outcome, second: Outcome, charity: Int) -> Int {
+  range_list(0, first.prices.size).sum(skill => extra_if_dearer(first, second, charity, skill))
+}
+
+spec fn extra_paid_for(first: Outcome, second: Outcome, skill: Int) -> Int {
+  range_list(0, first.hours.size).sum(charity => extra_if_dearer(first, second, charity, skill))
+}
+
+proof fn none_is_dearer(market: Market, first: Outcome, second: Outcome) {
+  require clears(market, first), clears(market, second)
+  claim every skill in 0..market.skills.size { not is_dearer(first, second, skill) }
+
+  charities = range_list(0, first.hours.size)
+  skills = range_list(0, first.prices.size)
+  prove every charity in charities { extra_paid_by(first, second, charity) <= 0 } by {
+    nobody_pays_extra(market, first, second, charity)
+  }
+
+  prove every skill in skills {
+    extra_paid_for(first, second, skill) >= if is_dearer(first, second, skill) { 1 } else { 0 }
+  } by {
+    dearer_skill_earns_extra(market, first, second, skill)
+  }
+
+  sum_by_rows_or_columns(
+    charities,
+    skills,
+    (charity, skill) => extra_if_dearer(first, second, charity, skill),
+    charity => extra_paid_by(first, second, charity),
+    skill => extra_paid_for(first, second, skill),
+  )
+  prove skills.sum(skill => extra_paid_for(first, second, skill)) <= 0
+  prove every skill in 0..market.skills.size { extra_paid_for(first, second, skills[skill]) <= 0 }
+}
+
+proof fn dearer_skill_earns_extra(market: Market, first: Outcome, second: Outcome, skill: Int) {
+  require clears(market, first), clears(market, second), 0 <= skill < market.skills.size
+  claim extra_paid_for(first, second, skill) >= if is_dearer(first, second, skill) { 1 } else { 0 }
+
+  if is_dearer(first, second, skill) {
+    prove is_settled(market, first, skill) and is_settled(market, second, skill)
+    prove is_wanted(market, skill)
+    lemmas.sum_of_weighted_difference(
+      range_list(0, first.hours.size),
+      unit(second) * price(first, skill),
+      charity => received(first, charity, skill),
+      unit(first) * price(second, skill),
+      charity => received(second, charity, skill),
+      charity => extra_if_dearer(first, second, charity, skill),
+    )
+    offered = market.skills[skill].hours
+    same_hours_cost_more(
+      price(first, skill),
+      given_out(first, skill),
+      first.denominator.value(),
+      price(second, skill),
+      given_out(second, skill),
+      second.denominator.value(),
+      offered.numerator.value(),
+      offered.denominator.value(),
+    )
+  }
+}
+
+// The same hours, `above / below`, are `x / d` at the price `p / d`, and `y / e` at `q / e`.
+proof fn same_hours_cost_more(
+  p: Int,
+  x: Int,
+  d: Int,
+  q: Int,
+  y: Int,
+  e: Int,
+  above: Int,
+  below: Int,
+) {
+  require d > 0, e > 0, above > 0, below > 0
+  require x * below == above * d, y * below == above * e, p * e > q * d
+  claim ((e * e) * p) * x > ((d * d) * q) * y
+
+  prove (x * e) * below == (y * d) * below
+  prove x * e == y * d
+  prove x * e > 0
+  prove (p * e) * (x * e) > (q * d) * (y * d)
+}
+
+proof fn nobody_pays_extra(market: Market, first: Outcome, second: Outcome, charity: Int) {
+  require clears(market, first), clears(market, second), 0 <= charity < market.charities.size
+  claim extra_paid_by(first, second, charity) <= 0
+
+  skills = range_list(0, first.prices.size)
+  if skills.find_where(
+    skill => is_dearer(first, second, skill) and received(first, charity, skill) > 0
+  ) is some(bought) {
+    prove every skill in skills {
+      if not is_dearer(first, second, skill) { received(second, charity, skill) == 0 }
+    } by {
+      buys_only_dearer_skills(market, first, second, charity, bought, skill)
+    }
+
+    prove every skill in skills {
+      extra_if_dearer(first, second, charity, skill) <= extra(first, second, charity, skill)
+    }
+
+    sum_le(
+      skills,
+      skill => extra_if_dearer(first, second, charity, skill),
+      skill => extra(first, second, charity, skill),
+    )
+    spends_the_same(market, first, second, charity)
+  } else {
+    prove every skill in skills { extra_if_dearer(first, second, charity, skill) <= 0 }
+  }
+}
+
+proof fn spends_the_same(market: Market, first: Outcome, second: Outcome, charity: Int) {
+  require clears(market, first), clears(market, second), 0 <= charity < market.charities.size
+  claim range_list(0, first.prices.size).sum(skill => extra(first, second, charity, skill)) == 0
+
+  lemmas.sum_of_weighted_difference(
+    range_list(0, first.prices.size),
+    unit(second),
+    skill => received(first, charity, skill) * price(first, skill),
+    unit(first),
+    skill => received(second, charity, skill) * price(second, skill),
+    skill => extra(first, second, charity, skill),
+  )
+  budget = market.charities[charity].budget
+  lemmas.ratios_are_equal(
+    spent(first, charity),
+    unit(first),
+    budget.numerator.value(),
+    budget.denominator.value(),
+    spent(second, charity),
+    unit(second),
+  )
+}
+
+proof fn buys_only_dearer_skills(
+  market: Market,
+  first: Outcome,
+  second: Outcome,
+  charity: Int,
+  bought: Int,
+  skill: Int,
+) {
+  require clears(market, first), clears(market, second), 0 <= skill < market.skills.size
+  require is_dearer(first, second, bought), received(first, charity, bought) > 0
+  require not is_dearer(first, second, skill)
+  claim received(second, charity, skill) == 0
+
+  if received(second, charity, skill) > 0 {
+    lemmas.nothing_is_received_free(market, second, charity, skill)
+    lemmas.nothing_useless_is_received(market, first, charity, bought)
+    prove is_as_good(market, first, charity, bought, skill)
+    prove is_as_good(market, second, charity, skill, bought)
+    preference_cannot_flip(
+      rating(market, charity, bought),
+      rating(market, charity, skill),
+      price(first, bought),
+      price(first, skill),
+      first.denominator.value(),
+      price(second, bought),
+      price(second, skill),
+      second.denominator.value(),
+    )
+  }
+}
+
+// Skills a and b are rated `u` and `v`. Their prices go from `pa / d` and `pb / d` to `qa / e` and
+// `qb / e`. If a was as good as b, and only a gets cheaper, then it's better.
+proof fn preference_cannot_flip(
+  u: Int,
+  v: Int,
+  pa: Int,
+  pb: Int,
+  d: Int,
+  qa: Int,
+  qb: Int,
+  e: Int,
+) {
+  require u > 0, v >= 0, d > 0, e > 0, qb > 0
+  require u * pb >= v * pa, pa * e > qa * d, pb * e <= qb * d
+  claim u * qb > v * qa
+
+  if v > 0 {
+    mul_monotonic(pb * e, qb * d, u)
+    mul_monotonic(v * pa, u * pb, e)
+    prove v * (pa * e) > v * (qa * d)
+    prove (u * qb) * d > (v * qa) * d
+  }
+}
