@@ -25,8 +25,12 @@ type Auction {
 }
 
 // A skill outside the group that a member would start to buy if the group's prices were multiplied
-// by `factor`.
-type Alternative { charity: Size, skill: Size, factor: Fraction }
+// by `times / over`.
+type Alternative { charity: Size, skill: Size, times: Nat, over: Nat }
+
+fn Alternative.rise(self) -> Fraction {
+  Fraction(@times.checked_sub(@over) else panic("a member buys only its best values"), @over)
+}
 
 fn Auction.rating(self, charity: Size, skill: Size) -> Fraction {
   Fraction.whole(@market.charities[charity].ratings[skill])
@@ -70,21 +74,44 @@ fn Auction.open_bidding(edit self, newcomer: Size) -> Fraction {
   budget.sub(rate.mul(free_usefulness))
 }
 
-// Returns the alternative that the smallest rise would reach.
+// Returns the buyer of one skill that rates another the highest beside it, unless all rate that 0.
+fn keenest_buyer(market: Market, buyers: [Size], bought: Size, other: Size) -> Size? {
+  var keenest: Size? = none
+  for buyer in buyers {
+    ratings = market.charities[buyer].ratings
+    if ratings[other].is_zero() { continue }
+    if keenest is some(rival) {
+      theirs = market.charities[rival].ratings
+      if ratings[other].mul(theirs[bought]).compare(theirs[other].mul(ratings[bought])) <= 0 {
+        continue
+      }
+    }
+
+    keenest = buyer
+  }
+
+  keenest
+}
+
+// Returns the alternative that the smallest rise would reach. Most of the time is spent here, so
+// the factors are compared without being put in lowest terms.
 fn Auction.nearest_alternative(self, group: [Branch]) -> Alternative? {
   var is_inside = List.filled(@prices.size, false), nearest: Alternative? = none
   for branch in group { is_inside[branch.skill] = true }
-  for skill, price in @prices {
-    if is_inside[skill] { continue }
-    for branch in group {
-      for charity in @links.buyers(branch.skill) {
-        rating = @rating(charity, skill)
-        if rating.is_zero() { continue }
-        bid = @prices[branch.skill].mul(rating).div(@rating(charity, branch.skill))
-        factor = price.div(bid)
-        if nearest is some(other) and not factor.is_below(other.factor) { continue }
-        nearest = Alternative { charity, skill, factor }
+  for branch in group {
+    buyers = @links.buyers(branch.skill)
+    paid = @prices[branch.skill]
+    for skill, price in @prices {
+      if is_inside[skill] { continue }
+      charity = keenest_buyer(@market, buyers, branch.skill, skill) else continue
+      ratings = @market.charities[charity].ratings
+      times = price.numerator.mul(paid.denominator).mul(ratings[branch.skill])
+      over = price.denominator.mul(paid.numerator).mul(ratings[skill])
+      if nearest is some(other) and times.mul(other.over).compare(other.times.mul(over)) >= 0 {
+        continue
       }
+
+      nearest = Alternative { charity, skill, times, over }
     }
   }
 
@@ -137,7 +164,7 @@ fn Auction.admit(edit self, newcomer: Size) {
   while not unspent.is_zero() {
     group = @links.group_of(newcomer)
     nearest = @nearest_alternative(group)
-    limit = nearest.map(found => found.factor.sub(Fraction.whole(fraction.one())))
+    limit = nearest.map(found => found.rise())
     if nearest is some(found) and limit == Fraction.zero() {
       @links.add(found.charity, found.skill, Fraction.zero())
     } else {

@@ -98,6 +98,11 @@ def main():
         ratings[who] = [rating * factor for rating in ratings[who]]
         assert audit(hours, budgets, ratings) == prices
 
+    # Far more than a company would have: many charities, many skills, and then many ties.
+    audit(*generate(rng, 1000, 20, 1000))
+    audit(*generate(rng, 20, 100, 100))
+    audit([7] * 20, [3] * 500, [list(range(20))] * 500)
+
 
 if __name__ == "__main__":
     main()
