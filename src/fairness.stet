@@ -77,7 +77,6 @@ pub proof fn no_envy(market: Market, outcome: Outcome, charity: Size, other: Siz
 
   (mine, theirs) = (market.charities[charity].budget, market.charities[other].budget)
   prove cost(outcome, outcome.hours[other]) == spent(outcome, other)
-  prove spends_budget(theirs, outcome, other)
   lemmas.ratios_are_ordered(
     mine.numerator.value(),
     mine.denominator.value(),
@@ -93,7 +92,6 @@ pub proof fn everyone_receives_something(market: Market, outcome: Outcome, chari
   require clears(market, outcome), 0 <= charity < market.charities.size
   claim any hours in outcome.hours[charity] { hours.value() > 0 }
 
-  prove spends_budget(market.charities[charity].budget, outcome, charity)
   prove spent(outcome, charity) > 0
 }
 
@@ -114,11 +112,6 @@ proof fn best_value_is_the_limit(
     shortfall(market, outcome, charity, bought, bundle, skill) >= 0
   } by {
     prove is_as_good(market, outcome, charity, bought, skill)
-    mul_monotonic(
-      rating(market, charity, skill) * price(outcome, bought),
-      rating(market, charity, bought) * price(outcome, skill),
-      item(bundle, skill),
-    )
   }
 
   shortfalls_add_up(market, outcome, charity, bought, bundle)
@@ -197,8 +190,5 @@ proof fn cheaper_is_no_more_useful(
   claim u * d <= v * e
 
   mul_monotonic(c * below, above * (d * e), d)
-  prove (c * d) * below <= (s * e) * below
   mul_monotonic(c * d, s * e, r)
-  mul_monotonic(p * u, r * c, d)
-  prove (u * d) * p <= (v * e) * p
 }

@@ -6,19 +6,12 @@ import ./market { Market }
 pub proof fn ratios_are_ordered(a: Int, b: Int, c: Int, d: Int, e: Int, f: Int) {
   require b >= 0, d > 0, f >= 0, a * d >= c * b, c * f >= e * d
   claim a * f >= e * b
-
-  mul_monotonic(c * b, a * d, f)
-  mul_monotonic(e * d, c * f, b)
-  prove (a * f) * d >= (e * b) * d
 }
 
 // If a/b == c/d and e/f == c/d, then a/b == e/f.
 pub proof fn ratios_are_equal(a: Int, b: Int, c: Int, d: Int, e: Int, f: Int) {
   require b >= 0, d > 0, f >= 0, a * d == c * b, e * d == c * f
   claim a * f == e * b
-
-  ratios_are_ordered(a, b, c, d, e, f)
-  ratios_are_ordered(e, f, c, d, a, b)
 }
 
 pub proof fn sum_of_weighted_difference(
@@ -41,7 +34,6 @@ pub proof fn nothing_is_received_free(market: Market, outcome: Outcome, charity:
   claim price(outcome, skill) > 0
 
   prove range_list(0, outcome.hours.size)[charity] == charity
-  prove given_out(outcome, skill) >= received(outcome, charity, skill)
 }
 
 pub proof fn nothing_useless_is_received(
@@ -55,7 +47,6 @@ pub proof fn nothing_useless_is_received(
 
   nothing_is_received_free(market, outcome, charity, skill)
   if market.charities[charity].ratings.find_where(each => each.value() > 0) is some(wanted) {
-    prove rating(market, charity, wanted) > 0
     prove is_as_good(market, outcome, charity, skill, wanted)
   }
 }

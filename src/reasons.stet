@@ -79,13 +79,5 @@ proof fn ties_with_best(market: Market, outcome: Outcome, charity: Int, skill: I
     is_as_good(market, outcome, charity, skill, other)
   } by {
     lemmas.nothing_is_received_free(market, outcome, charity, bought)
-    lemmas.ratios_are_ordered(
-      rating(market, charity, skill),
-      price(outcome, skill),
-      rating(market, charity, bought),
-      price(outcome, bought),
-      rating(market, charity, other),
-      price(outcome, other),
-    )
   }
 }

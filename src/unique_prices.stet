@@ -80,46 +80,7 @@ proof fn still_clears(
     }
   }
 
-  prove every skill in 0..before.skills.size { is_wanted(after, skill) == is_wanted(before, skill) }
-  prove every skill in 0..before.skills.size {
-    every other in 0..before.skills.size {
-      if 0 <= who < before.charities.size and is_as_good(before, outcome, who, skill, other) {
-        is_as_good(after, outcome, who, skill, other)
-      }
-    }
-  } by {
-    scaling_keeps_order(
-      rating(before, who, skill),
-      rating(before, who, other),
-      rating(after, who, skill),
-      rating(after, who, other),
-      price(outcome, skill),
-      price(outcome, other),
-      times,
-      over,
-    )
-  }
-
   prove every charity in 0..before.charities.size { buys_best_value(after, outcome, charity) }
-}
-
-proof fn scaling_keeps_order(
-  a: Int,
-  b: Int,
-  new_a: Int,
-  new_b: Int,
-  price_a: Int,
-  price_b: Int,
-  times: Int,
-  over: Int,
-) {
-  require times > 0, over > 0
-  claim if new_a * over == a * times and new_b * over == b * times and a * price_b >= b * price_a {
-    new_a * price_b >= new_b * price_a
-  } by {
-    mul_monotonic(b * price_a, a * price_b, times)
-    prove (new_a * price_b) * over >= (new_b * price_a) * over
-  }
 }
 
 spec fn is_dearer(first: Outcome, second: Outcome, skill: Int) -> Bool {
@@ -175,7 +136,6 @@ proof fn none_is_dearer(market: Market, first: Outcome, second: Outcome) {
     charity => extra_paid_by(first, second, charity),
     skill => extra_paid_for(first, second, skill),
   )
-  prove skills.sum(skill => extra_paid_for(first, second, skill)) <= 0
   prove every skill in 0..market.skills.size { extra_paid_for(first, second, skills[skill]) <= 0 }
 }
 
@@ -223,10 +183,7 @@ proof fn same_hours_cost_more(
   require x * below == above * d, y * below == above * e, p * e > q * d
   claim ((e * e) * p) * x > ((d * d) * q) * y
 
-  prove (x * e) * below == (y * d) * below
-  prove x * e == y * d
   prove x * e > 0
-  prove (p * e) * (x * e) > (q * d) * (y * d)
 }
 
 proof fn nobody_pays_extra(market: Market, first: Outcome, second: Outcome, charity: Int) {
@@ -247,11 +204,6 @@ proof fn nobody_pays_extra(market: Market, first: Outcome, second: Outcome, char
       extra_if_dearer(first, second, charity, skill) <= extra(first, second, charity, skill)
     }
 
-    sum_le(
-      skills,
-      skill => extra_if_dearer(first, second, charity, skill),
-      skill => extra(first, second, charity, skill),
-    )
     spends_the_same(market, first, second, charity)
   } else {
     prove every skill in skills { extra_if_dearer(first, second, charity, skill) <= 0 }
@@ -295,7 +247,6 @@ proof fn buys_only_dearer_skills(
   claim received(second, charity, skill) == 0
 
   if received(second, charity, skill) > 0 {
-    lemmas.nothing_is_received_free(market, second, charity, skill)
     lemmas.nothing_useless_is_received(market, first, charity, bought)
     prove is_as_good(market, first, charity, bought, skill)
     prove is_as_good(market, second, charity, skill, bought)
@@ -327,11 +278,4 @@ proof fn preference_cannot_flip(
   require u > 0, v >= 0, d > 0, e > 0, qb > 0
   require u * pb >= v * pa, pa * e > qa * d, pb * e <= qb * d
   claim u * qb > v * qa
-
-  if v > 0 {
-    mul_monotonic(pb * e, qb * d, u)
-    mul_monotonic(v * pa, u * pb, e)
-    prove v * (pa * e) > v * (qa * d)
-    prove (u * qb) * d > (v * qa) * d
-  }
 }
