@@ -22,3 +22,16 @@
    of a charity whose budget is no larger.
 6. The numbers are exact. A rounded one is only ever shown beside the exact one, marked "about".
 7. The reason given for each skill that a charity didn't receive is true.
+
+## Other rules that a user would notice
+- An empty rating is a mistake, and isn't read as 0, since it may have been forgotten.
+- The sheet needs at least one skill and one charity. Only its first mistake is reported.
+- Two skills, or two charities, can't have names that differ only in case.
+- The sheet is UTF-8 and separated by commas. Spaces around a cell, rows of empty cells, and the case
+  of "charity", "budget" and "hours" are ignored.
+- The report keeps the sheet's order, except that a charity's purchases come before its explanations.
+- The price that a skill "would have to fall to" is the one at which it would tie with the charity's
+  best value, if the other prices stayed as they are.
+- A number whose decimals end is printed as a decimal. Any other is a fraction in lowest terms, with a
+  rounded value that has at least two places and three significant digits.
+- A control character in a name is printed as U+FFFD.

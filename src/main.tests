@@ -43,6 +43,24 @@ test "reads a file or standard input" with scenarios {
   })
 }
 
+const spring: [u8] = embed "../examples/spring.csv"
+
+test "the README's example" with scenarios {
+  beginning = """
+    Skill        Hours  Points an hour
+    design       40     25/9 (about 2.78)
+    bookkeeping  30     10/3 (about 3.33)
+    carpentry    20     40/9 (about 4.44)
+
+    Food Bank spends 100 points, at 1.8 usefulness per point.
+      30 hours of bookkeeping, for 100 points.
+    """
+  with_tool(() => {
+    write_file("spring.csv", spring)
+    expect run_command("spring.csv").stdout.starts_with(beginning)
+  })
+}
+
 test "says what's wrong, and prints no prices" with scenarios {
   with_tool(() => {
     expect run_command("x") == failure(2, "\"x\": no such file or folder")
