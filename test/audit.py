@@ -4,24 +4,69 @@
 It shares no code with the program, and reads only the printed report, so it also covers reading the
 sheet and writing the numbers.
 """
+import math
 import os
 import random
 import re
 import subprocess
 from fractions import Fraction
 
-NUMBER = r"([\d./]+)(?: \(about [\d.]+\))?"
+NUMBER = r"([\d./]+(?: \(about [\d.]+\))?)"
+DECIMAL = re.compile(r"(0|[1-9]\d*)(\.\d*[1-9])?")
+FRACTION = re.compile(r"([1-9]\d*)/([1-9]\d*) \(about ((?:0|[1-9]\d*)\.(\d\d+))\)")
 PRICE = re.compile(rf"s(\d+) +{NUMBER} +{NUMBER}( \(nobody wants it.*\))?")
-HEADING = re.compile(rf"c(\d+) spends {NUMBER} points?, at {NUMBER} usefulness per point\.")
-PURCHASE = re.compile(rf"  {NUMBER} hours? of s(\d+), for {NUMBER} points?\.")
+HEADING = re.compile(rf"c(\d+) spends {NUMBER} (points?), at {NUMBER} usefulness per point\.")
+PURCHASE = re.compile(rf"  {NUMBER} (hours?) of s(\d+), for {NUMBER} (points?)\.")
 EXPLANATION = re.compile(rf"  No s(\d+): rated {NUMBER}, (.*)")
 WORSE = re.compile(rf"it gives only {NUMBER} per point\. Its price would have to fall to {NUMBER}\.")
 
 
-def run(hours, budgets, ratings):
-    rows = [["charity", "budget", *(f"s{skill}" for skill in range(len(hours)))], ["hours", "", *hours]]
-    rows += [[f"c{at}", budget, *ratings[at]] for at, budget in enumerate(budgets)]
-    sheet = "".join(",".join(map(str, row)) + "\n" for row in rows)
+def decimal_places(number):
+    """Returns how many places the number needs, or None if its decimals never end."""
+    rest, places = number.denominator, 0
+    while (shared := math.gcd(rest, 10)) > 1:
+        rest, places = rest // shared, places + 1
+    return places if rest == 1 else None
+
+
+def read(printed):
+    """Returns a printed number's value, and checks its form and any rounded value beside it."""
+    if DECIMAL.fullmatch(printed):
+        return Fraction(printed)
+    above, below, rounded, places = FRACTION.fullmatch(printed).groups()
+    number = Fraction(int(above), int(below))
+    assert number.denominator == int(below), f"{printed} isn't in lowest terms"
+    assert decimal_places(number) is None, f"{printed} should be a decimal"
+    assert abs(Fraction(rounded) - number) * 10 ** len(places) < Fraction(1, 2), printed
+    assert len(rounded.replace(".", "").lstrip("0")) >= 3, f"{printed} has too few digits"
+    return number
+
+
+def read_with_unit(printed, unit):
+    number = read(printed)
+    assert unit.endswith("s") == (number != 1)
+    return number
+
+
+def spell(rng, number):
+    """Writes a number in any of the ways that a sheet may have it, such as 7.5, 07.50 or 30/4."""
+    number, places = Fraction(number), decimal_places(Fraction(number))
+    if places is None or rng.random() < 0.2:
+        factor = rng.choice([1, 1, 2, 30])
+        return f"{number.numerator * factor}/{number.denominator * factor}"
+    places += rng.choice([0, 0, 0, 2])
+    digits = str(number * 10**places).zfill(places + rng.choice([0, 1, 1, 2]))
+    return f"{digits[:-places]}.{digits[-places:]}" if places else digits
+
+
+def run(rng, hours, budgets, ratings):
+    def cells(numbers):
+        return [spell(rng, number) for number in numbers]
+
+    rows = [["charity", "budget", *(f"s{skill}" for skill in range(len(hours)))]]
+    rows += [["hours", "", *cells(hours)]]
+    rows += [[f"c{at}", *cells([budget, *ratings[at]])] for at, budget in enumerate(budgets)]
+    sheet = "".join(",".join(row) + "\n" for row in rows)
     return subprocess.run(
         [os.environ["PROGRAM"]], input=sheet, text=True, stdout=subprocess.PIPE, check=True
     ).stdout
@@ -33,40 +78,47 @@ def audit_reason(reason, rating, price, best):
     elif rating / price == best:
         assert reason == "it's just as good value, so a swap would gain nothing."
     else:
-        value, break_even = map(Fraction, WORSE.fullmatch(reason).groups())
-        assert value == rating / price and rating / break_even == best
+        value, break_even = map(read, WORSE.fullmatch(reason).groups())
+        assert value == rating / price < best and rating / break_even == best
 
 
 def audit_charity(section, at, budget, ratings, prices):
     """Returns the hours that the charity receives, by skill."""
     heading, *lines = section.splitlines()
     best = max(rating / price for rating, price in zip(ratings, prices) if rating)
-    assert list(map(Fraction, HEADING.fullmatch(heading).groups())) == [at, budget, best]
+    name, spent, unit, value = HEADING.fullmatch(heading).groups()
+    assert (int(name), read_with_unit(spent, unit), read(value)) == (at, budget, best)
     received, explained = {}, []
     for line in lines:
         if found := PURCHASE.fullmatch(line):
-            skill, amount = int(found[2]), Fraction(found[1])
-            assert amount > 0 and Fraction(found[3]) == amount * prices[skill]
+            skill, amount = int(found[3]), read_with_unit(found[1], found[2])
+            assert amount > 0 and read_with_unit(found[4], found[5]) == amount * prices[skill]
+            assert not explained, "purchases come first"
             assert ratings[skill] / prices[skill] == best
             received[skill] = amount
         else:
             skill, rating, reason = EXPLANATION.fullmatch(line).groups()
             skill = int(skill)
-            assert Fraction(rating) == ratings[skill]
+            assert read(rating) == ratings[skill]
             audit_reason(reason, ratings[skill], prices[skill], best)
             explained.append(skill)
     assert len(lines) == len(prices) and sorted([*received, *explained]) == list(range(len(prices)))
+    assert list(received) == sorted(received) and explained == sorted(explained)
     assert sum(amount * prices[skill] for skill, amount in received.items()) == budget
     return received
 
 
-def audit(hours, budgets, ratings):
+def audit(rng, hours, budgets, ratings):
     """Returns the prices."""
-    table, *sections = run(hours, budgets, ratings).split("\n\n")
+    report = run(rng, hours, budgets, ratings)
+
+    # Even in a tie, another run gives the same hours, however the numbers are spelled.
+    assert run(rng, hours, budgets, ratings) == report
+    table, *sections = report.split("\n\n")
     rows = [PRICE.fullmatch(line) for line in table.splitlines()[1:]]
-    assert [(int(row[1]), Fraction(row[2])) for row in rows] == list(enumerate(hours))
+    assert [(int(row[1]), read(row[2])) for row in rows] == list(enumerate(hours))
     assert len(sections) == len(budgets)
-    prices = [Fraction(row[3]) for row in rows]
+    prices = [read(row[3]) for row in rows]
     given = [0] * len(hours)
     for at, section in enumerate(sections):
         for skill, amount in audit_charity(section, at, budgets[at], ratings[at], prices).items():
@@ -78,9 +130,9 @@ def audit(hours, budgets, ratings):
     return prices
 
 
-def generate(rng, charities, skills, top):
+def generate(rng, charities, skills, top, denominators=(1, 1, 1, 2, 3)):
     def number(low):
-        return Fraction(rng.randint(low, top), rng.choice([1, 1, 1, 2, 3]))
+        return Fraction(rng.randint(low, top), rng.choice(denominators))
 
     ratings = [[number(0) for _ in range(skills)] for _ in range(charities)]
     for row in ratings:
@@ -90,18 +142,19 @@ def generate(rng, charities, skills, top):
 
 def main():
     rng = random.Random(1)
-    for _ in range(300):
+    for _ in range(450):
         top = rng.choice([1, 2, 10, 10**30])
-        hours, budgets, ratings = generate(rng, rng.randint(1, 7), rng.randint(1, 7), top)
-        prices = audit(hours, budgets, ratings)
+        denominators = rng.choice([(1, 1, 1, 2, 3), (1, 1, 1, 2, 3), (1, 7, 8, 10, 125, 10**9)])
+        hours, budgets, ratings = generate(rng, rng.randint(1, 7), rng.randint(1, 7), top, denominators)
+        prices = audit(rng, hours, budgets, ratings)
         who, factor = rng.randrange(len(budgets)), Fraction(rng.randint(1, 99), rng.randint(1, 99))
         ratings[who] = [rating * factor for rating in ratings[who]]
-        assert audit(hours, budgets, ratings) == prices
+        assert audit(rng, hours, budgets, ratings) == prices
 
     # Far more than a company would have: many charities, many skills, and then many ties.
-    audit(*generate(rng, 1000, 20, 1000))
-    audit(*generate(rng, 20, 100, 100))
-    audit([7] * 20, [3] * 500, [list(range(20))] * 500)
+    audit(rng, *generate(rng, 1000, 20, 1000))
+    audit(rng, *generate(rng, 20, 100, 100))
+    audit(rng, [7] * 20, [3] * 500, [list(range(20))] * 500)
 
 
 if __name__ == "__main__":
