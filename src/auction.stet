@@ -149,8 +149,9 @@ fn Auction.raise(edit self, group: [Branch], unspent: Fraction, limit: Fraction?
     rise = fraction.least(rise, @links.points(charity, skill).div(cost))
   }
 
+  factor = rise.add(Fraction.whole(fraction.one()))
   for at, branch in group {
-    @prices[branch.skill] = @prices[branch.skill].add(@prices[branch.skill].mul(rise))
+    @prices[branch.skill] = @prices[branch.skill].mul(factor)
     @links.spend_more(branch.buyer, branch.skill, costs[at].mul(rise))
   }
 
@@ -176,7 +177,13 @@ fn Auction.admit(edit self, newcomer: Size) {
 fn Auction.outcome(self) -> Outcome {
   var numbers = copy @prices, purchases = List<(Size, Size, Fraction)>()
   for skill, price in @prices {
+    invariant numbers.size == @prices.size + purchases.size and numbers[..@prices.size] == @prices
+    invariant every at, purchase in purchases { numbers[@prices.size + at] == purchase.2 }
+
     for charity in @links.buyers(skill) {
+      invariant numbers.size == @prices.size + purchases.size and numbers[..@prices.size] == @prices
+      invariant every at, purchase in purchases { numbers[@prices.size + at] == purchase.2 }
+
       hours = @links.points(charity, skill).div(price)
       numbers.push(hours)
       purchases.push((charity, skill, hours))

@@ -1,20 +1,22 @@
 // Exact numbers of any size that are never negative.
 import big { Nat }
+import ./divisors { are_coprime, divides }
 
 pub type Positive = Nat where not it.is_zero()
 
-// All that's made here is in lowest terms, so `==` compares values.
 pub type Fraction { pub readonly numerator: Nat, pub readonly denominator: Positive }
+  // Every fraction is in lowest terms, so `==` compares values.
+  claim are_coprime(@numerator.value(), @denominator.value())
 
 pub fn one() -> Positive { Nat.from_u64(1) }
 
 // Divides a number by one of its factors.
 fn divide_exactly(number: Nat, factor: Nat) -> Nat {
+  proved require divides(factor.value(), number.value())
   claim factor.value() > 0 and result.value() * factor.value() == number.value()
 
-  division = number.div_rem(factor) else panic("a factor isn't 0")
-  if not division.remainder.is_zero() { panic("a factor leaves no remainder") }
-  division.quotient
+  proof { unfold divides(factor.value(), number.value()) }
+  (number.div_rem(factor) else panic("a factor isn't 0")).quotient
 }
 
 // Returns `numerator / denominator`.
@@ -23,7 +25,8 @@ pub fn Fraction.new(numerator: Nat, denominator: Nat) -> Fraction {
   claim result.numerator.value() * denominator.value()
     == numerator.value() * result.denominator.value()
 
-  common = numerator.gcd(denominator)
+  common = divisors.gcd(numerator, denominator)
+  proof divisors.reduces_to_lowest_terms(numerator.value(), denominator.value(), common.value())
   Fraction {
     numerator: divide_exactly(numerator, common),
     denominator: divide_exactly(denominator, common),
@@ -31,6 +34,7 @@ pub fn Fraction.new(numerator: Nat, denominator: Nat) -> Fraction {
 }
 
 pub fn Fraction.whole(take number: Nat) -> Fraction {
+  proof divisors.coprime_to_one(number.value())
   Fraction { numerator: number, denominator: one() }
 }
 
@@ -69,9 +73,34 @@ pub fn Fraction.div(self, other: Fraction) -> Fraction {
 
 // Returns the least denominator that all of these can be written over.
 pub fn common_denominator(fractions: [Fraction]) -> Positive {
+  claim every fraction in fractions { divides(fraction.denominator.value(), result.value()) }
+
   var common: Nat = one()
-  for fraction in fractions {
-    common = common.mul(divide_exactly(fraction.denominator, common.gcd(fraction.denominator)))
+  for at, fraction in fractions {
+    invariant common.value() > 0
+    invariant every earlier in fractions[..at] {
+      divides(earlier.denominator.value(), common.value())
+    }
+
+    shared = divisors.gcd(common, fraction.denominator)
+    proof divisors.reduces_to_lowest_terms(
+      common.value(),
+      fraction.denominator.value(),
+      shared.value(),
+    )
+    missing = divide_exactly(fraction.denominator, shared)
+    prove every earlier in fractions[..at] {
+      divides(earlier.denominator.value(), common.value() * missing.value())
+    } by {
+      divisors.divides_multiple(earlier.denominator.value(), common.value(), missing.value())
+    }
+
+    proof divisors.multiple_is_divided(
+      fraction.denominator.value(),
+      common.value() / shared.value(),
+      common.value() * missing.value(),
+    )
+    common = common.mul(missing)
   }
 
   common
@@ -79,7 +108,9 @@ pub fn common_denominator(fractions: [Fraction]) -> Positive {
 
 // Returns the numerator that this has when it's written over a multiple of its denominator.
 pub fn Fraction.numerator_over(self, denominator: Nat) -> Nat {
+  proved require divides(@denominator.value(), denominator.value())
   claim result.value() * @denominator.value() == @numerator.value() * denominator.value()
 
-  divide_exactly(@numerator.mul(denominator), @denominator)
+  proof divisors.divides_multiple(@denominator.value(), denominator.value(), @numerator.value())
+  divide_exactly(denominator.mul(@numerator), @denominator)
 }
