@@ -9,10 +9,26 @@ import ./market { Market }
 pub data Outcome { denominator: Positive, prices: List<Nat>, hours: List<List<Nat>> }
   where every row in hours { row.size == prices.size }
 
-pub fn Outcome.price(self, skill: Size) -> Fraction { Fraction(@prices[skill], @denominator) }
+pub fn Outcome.price(self, skill: Size) -> Fraction {
+  claim result.is_ratio(price(self, skill), @denominator.value())
+
+  Fraction(@prices[skill], @denominator)
+}
 
 pub fn Outcome.hours_of(self, charity: Size, skill: Size) -> Fraction {
+  claim result.is_ratio(received(self, charity, skill), @denominator.value())
+
   Fraction(@hours[charity][skill], @denominator)
+}
+
+// What a charity pays for its hours of a skill, which is one term of `spent`.
+pub fn Outcome.cost_of(self, charity: Size, skill: Size) -> Fraction {
+  claim result.is_ratio(
+    received(self, charity, skill) * price(self, skill),
+    @denominator.value() * @denominator.value(),
+  )
+
+  Fraction(@hours[charity][skill].mul(@prices[skill]), @denominator.mul(@denominator))
 }
 
 // A spec function needs a value for every input, so these are 0 outside the market.

@@ -8,6 +8,25 @@ pub type Fraction { pub readonly numerator: Nat, pub readonly denominator: Posit
   // Every fraction is in lowest terms, so `==` compares values.
   claim are_coprime(@numerator.value(), @denominator.value())
 
+// The numerator and the denominator, for claims.
+pub spec fn Fraction.above(self) -> Int { @numerator.value() }
+pub spec fn Fraction.below(self) -> Int { @denominator.value() }
+
+// The fraction's value is `above / below`.
+pub spec fn Fraction.is_ratio(self, above: Int, below: Int) -> Bool {
+  below > 0 and @above() * below == above * @below()
+}
+
+pub proof fn equal_values_are_equal(a: Fraction, b: Fraction) {
+  claim (a == b) == a.is_ratio(b.above(), b.below())
+
+  if a.is_ratio(b.above(), b.below()) {
+    divisors.lowest_terms_are_unique(a.above(), a.below(), b.above(), b.below())
+    a.numerator.equals_by_value(b.numerator)
+    a.denominator.equals_by_value(b.denominator)
+  }
+}
+
 pub fn one() -> Positive { Nat.from_u64(1) }
 
 // Divides a number by one of its factors.
@@ -22,8 +41,7 @@ fn divide_exactly(number: Nat, factor: Nat) -> Nat {
 // Returns `numerator / denominator`.
 pub fn Fraction.new(numerator: Nat, denominator: Nat) -> Fraction {
   require not denominator.is_zero()
-  claim result.numerator.value() * denominator.value()
-    == numerator.value() * result.denominator.value()
+  claim result.is_ratio(numerator.value(), denominator.value())
 
   common = divisors.gcd(numerator, denominator)
   proof divisors.reduces_to_lowest_terms(numerator.value(), denominator.value(), common.value())
@@ -34,6 +52,8 @@ pub fn Fraction.new(numerator: Nat, denominator: Nat) -> Fraction {
 }
 
 pub fn Fraction.whole(take number: Nat) -> Fraction {
+  claim result.above() == old number.value() and result.below() == 1
+
   proof divisors.coprime_to_one(number.value())
   Fraction { numerator: number, denominator: one() }
 }
@@ -43,30 +63,48 @@ pub fn Fraction.zero() -> Fraction { Fraction.whole(Nat.zero()) }
 pub fn Fraction.is_zero(self) -> Bool { @numerator.is_zero() }
 
 pub fn Fraction.is_below(self, other: Fraction) -> Bool {
+  claim result == (@above() * other.below() < other.above() * @below())
+
   @numerator.mul(other.denominator).compare(other.numerator.mul(@denominator)) < 0
 }
 
 pub fn least(a: Fraction, b: Fraction) -> Fraction {
+  claim result == a or result == b
+  claim not a.is_below(result) and not b.is_below(result)
+
   if b.is_below(a) { b } else { a }
 }
 
 pub fn Fraction.add(self, other: Fraction) -> Fraction {
+  claim result.is_ratio(
+    @above() * other.below() + other.above() * @below(),
+    @below() * other.below(),
+  )
+
   sum = @numerator.mul(other.denominator).add(other.numerator.mul(@denominator))
   Fraction(sum, @denominator.mul(other.denominator))
 }
 
 pub fn Fraction.sub(self, other: Fraction) -> Fraction {
+  claim result.is_ratio(
+    @above() * other.below() - other.above() * @below(),
+    @below() * other.below(),
+  )
+
   difference = @numerator.mul(other.denominator).checked_sub(other.numerator.mul(@denominator))
     else panic("a fraction is never negative")
   Fraction(difference, @denominator.mul(other.denominator))
 }
 
 pub fn Fraction.mul(self, other: Fraction) -> Fraction {
+  claim result.is_ratio(@above() * other.above(), @below() * other.below())
+
   Fraction(@numerator.mul(other.numerator), @denominator.mul(other.denominator))
 }
 
 pub fn Fraction.div(self, other: Fraction) -> Fraction {
   require not other.is_zero()
+  claim result.is_ratio(@above() * other.below(), @below() * other.above())
 
   Fraction(@numerator.mul(other.denominator), @denominator.mul(other.numerator))
 }
@@ -109,7 +147,7 @@ pub fn common_denominator(fractions: [Fraction]) -> Positive {
 // Returns the numerator that this has when it's written over a multiple of its denominator.
 pub fn Fraction.numerator_over(self, denominator: Nat) -> Nat {
   proved require divides(@denominator.value(), denominator.value())
-  claim result.value() * @denominator.value() == @numerator.value() * denominator.value()
+  claim result.value() * @below() == @above() * denominator.value()
 
   proof divisors.divides_multiple(@denominator.value(), denominator.value(), @numerator.value())
   divide_exactly(denominator.mul(@numerator), @denominator)

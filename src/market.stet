@@ -17,5 +17,7 @@ pub data Market { skills: List<Skill>, charities: List<Charity> }
   where every charity in charities { charity.ratings.size == skills.size }
 
 pub fn Charity.rating(self, skill: Size) -> Fraction {
+  claim result.is_ratio(@ratings[skill].value(), @rating_denominator.value())
+
   Fraction(@ratings[skill], @rating_denominator)
 }

@@ -30,7 +30,7 @@ fn price_table(market: Market, outcome: Outcome) -> Text {
 
 fn purchase(market: Market, outcome: Outcome, charity: Size, skill: Size) -> Text {
   hours = outcome.hours_of(charity, skill)
-  cost = hours.mul(outcome.price(skill))
+  cost = outcome.cost_of(charity, skill)
   "{with_unit(hours, "hour")} of {market.skills[skill].name}, for {with_unit(cost, "point")}."
 }
 

@@ -113,6 +113,40 @@ proof fn is_shared(a: Int, b: Int, common: Int, factor: Factor) {
     == (divides(factor.value, common) and divides(factor.value, 0))
 }
 
+pub proof fn lowest_terms_are_unique(a: Int, b: Int, c: Int, d: Int) {
+  require a >= 0, b > 0, c >= 0, d > 0, are_coprime(a, b), are_coprime(c, d), a * d == c * b
+  claim a == c and b == d
+
+  multiple_is_divided(b, c, a * d)
+  multiple_is_divided(b, d, b * d)
+  coprimes_cancel(a, b, b, d)
+  multiple_is_divided(d, a, c * b)
+  multiple_is_divided(d, b, d * b)
+  coprimes_cancel(c, d, d, b)
+  prove b <= d and d <= b
+}
+
+proof fn coprimes_cancel(a: Int, b: Int, factor: Int, number: Int) {
+  require a >= 0,
+    b >= 0,
+    are_coprime(a, b),
+    divides(factor, a * number),
+    divides(factor, b * number)
+  claim divides(factor, number)
+  decreases b
+
+  if b == 0 {
+    shared = Factor { value: if a == 0 { 2 } else { a } }
+    multiple_is_divided(shared.value, 0, b)
+    multiple_is_divided(shared.value, if a == 0 { 0 } else { 1 }, a)
+    prove shared.value == 1
+  } else {
+    steps_keep_factors(a, b, 0, 1, 1, -(a / b))
+    divides_combination(factor, a * number, b * number, 1, -(a / b), (a % b) * number)
+    coprimes_cancel(b, a % b, factor, number)
+  }
+}
+
 // One limb of `combine`.
 proof fn carries_on(
   a: Int,
