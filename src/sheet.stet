@@ -7,19 +7,53 @@ import csv
 import unicode
 import ./fraction { Fraction }
 import ./market { Amount, Charity, Market, Skill }
-import ./numerals
+import ./numerals { meaning, means }
 
 // Every row has a name and a budget before its cells for the skills.
 const first_skill_column = 2
 
+// The header and the hours come first.
+pub const first_charity_row = 2
+
 pub data Mistake { line: Size, message: Text }
 
-type Row { line: Size, cells: List<Text> }
+pub data Row { line: Size, cells: List<Text> }
+
+// A spec function needs a value for every input, so a cell that isn't there is empty.
+pub spec fn Row.cell(self, column: Int) -> [u8] {
+  if 0 <= column < @cells.size { @cells[column].bytes } else { [] }
+}
+
+pub spec fn Row.for_skill(self, skill: Int) -> [u8] { @cell(first_skill_column + skill) }
+
+pub spec fn is_skill_of(header: Row, offer: Row, at: Int, skill: Skill) -> Bool {
+  skill.name == header.for_skill(at) and means(offer.for_skill(at), skill.hours)
+}
+
+pub spec fn is_charity_of(row: Row, charity: Charity) -> Bool {
+  charity.name == row.cell(0)
+    and means(row.cell(1), charity.budget)
+    and row.cells.size == first_skill_column + charity.ratings.size
+    and every skill, rating in charity.ratings {
+      meaning(row.for_skill(skill)) is some(written)
+        and rating.value() * written.below == written.above * charity.rating_denominator.value()
+    }
+}
+
+// The market has just the sheet's names and numbers, in the sheet's order.
+pub spec fn is_market_of(rows: [Row], market: Market) -> Bool {
+  rows.size == first_charity_row + market.charities.size
+    and rows[0].cells.size == first_skill_column + market.skills.size
+    and (every at, skill in market.skills { is_skill_of(rows[0], rows[1], at, skill) })
+    and (every at, charity in market.charities {
+      is_charity_of(rows[first_charity_row + at], charity)
+    })
+}
 
 fn Row.mistake(self, message: Str) -> Mistake { Mistake { line: @line, message } }
 
 // Leaves out rows of empty cells, which spreadsheets often add.
-fn read_rows(text: Str) -> List<Row> {
+pub fn read_rows(text: Str) -> List<Row> {
   var reader = csv.reader(text, ','), rows = List<Row>()
   while reader.next() catch e { fail Mistake { line: e.line, message: "{e.kind.message()}" } } {
     cells = reader.row.map(cell => Text(unicode.trim(cell)))
@@ -60,6 +94,12 @@ fn Row.amount(self, column: Size, what: Str) -> Amount {
 }
 
 fn read_skills(header: Row, offer: Row) -> List<Skill> {
+  proved require header.cells.size >= first_skill_column
+  claim if succeeds {
+    header.cells.size == first_skill_column + result.size
+      and every at, skill in result { is_skill_of(header, offer, at, skill) }
+  }
+
   if not offer.starts_with(["hours", ""]) {
     fail offer.mistake("the second row must be \"hours\", an empty cell and each skill's hours")
   }
@@ -67,6 +107,9 @@ fn read_skills(header: Row, offer: Row) -> List<Skill> {
   offer.check_width(header)
   var skills = List<Skill>(), names = Set<Text>()
   for column in first_skill_column..header.cells.size {
+    invariant column == first_skill_column + skills.size
+    invariant every at, skill in skills { is_skill_of(header, offer, at, skill) }
+
     name = header.name(column, "skill", edit names)
     skills.push(Skill { name, hours: offer.amount(column, "the hours of {name}") })
   }
@@ -75,10 +118,16 @@ fn read_skills(header: Row, offer: Row) -> List<Skill> {
 }
 
 fn read_charity(row: Row, skills: [Skill], edit names: Set<Text>) -> Charity {
+  proved require row.cells.size == first_skill_column + skills.size
+  claim if succeeds { is_charity_of(row, result) }
+
   name = row.name(0, "charity", edit names)
   budget = row.amount(1, "the budget of {name}")
   var ratings = List<Fraction>()
   for at, skill in skills {
+    invariant ratings.size == at
+    invariant every earlier, rating in ratings { means(row.for_skill(earlier), rating) }
+
     ratings.push(row.number(first_skill_column + at, "the rating of {skill.name} by {name}"))
   }
 
@@ -88,11 +137,21 @@ fn read_charity(row: Row, skills: [Skill], edit names: Set<Text>) -> Charity {
 
   rating_denominator = fraction.common_denominator(ratings)
   numerators = ratings.map(rating => rating.numerator_over(rating_denominator))
+  prove every skill, numerator in numerators {
+    meaning(row.for_skill(skill)) is some(written)
+      and numerator.value() * written.below == written.above * rating_denominator.value()
+  } by {
+    prove means(row.for_skill(skill), ratings[skill])
+    prove numerator.value() * ratings[skill].below()
+      == ratings[skill].above() * rating_denominator.value()
+  }
+
   Charity { name, budget, ratings: numerators, rating_denominator }
 }
 
-pub fn read_market(text: Str) -> Market {
-  rows = read_rows(text)
+fn market_of(rows: [Row]) -> Market {
+  claim if succeeds { is_market_of(rows, result) }
+
   header = rows.first() else fail Mistake { line: 1, message: "the sheet is empty" }
   if not header.starts_with(["charity", "budget"]) or header.cells.size == first_skill_column {
     fail header.mistake("the first row must be \"charity,budget,\" and then the skills' names")
@@ -101,7 +160,12 @@ pub fn read_market(text: Str) -> Market {
   offer = rows.get(1) else fail header.mistake("a row of hours must follow the header")
   skills = read_skills(header, offer)
   var charities = List<Charity>(), names = Set<Text>()
-  for row in rows[2..] {
+  for done, row in rows[first_charity_row..] {
+    invariant charities.size == done
+    invariant every at, charity in charities {
+      is_charity_of(rows[first_charity_row + at], charity)
+    }
+
     row.check_width(header)
     charities.push(read_charity(row, skills, edit names))
   }
@@ -111,4 +175,10 @@ pub fn read_market(text: Str) -> Market {
   }
 
   Market { skills, charities }
+}
+
+pub fn read_market(text: Str) -> Market {
+  claim if succeeds { is_market_of(read_rows(text), result) }
+
+  market_of(read_rows(text))
 }
