@@ -50,6 +50,52 @@ pub spec fn is_market_of(rows: [Row], market: Market) -> Bool {
     })
 }
 
+spec fn is_amount(cell: [u8]) -> Bool { meaning(cell) is some(ratio) and ratio.above > 0 }
+
+spec fn Row.has_label(self, column: Int, label: [u8]) -> Bool {
+  column < @cells.size and @cell(column).equals_no_case_ascii(label)
+}
+
+spec fn Row.name_key(self, column: Int) -> Text {
+  if 0 <= column < @cells.size { unicode.name_key(@cells[column]) } else { "" }
+}
+
+spec fn are_valid_skills(header: Row, offer: Row) -> Bool {
+  offer.has_label(0, "hours")
+    and offer.has_label(1, "")
+    and offer.cells.size == header.cells.size
+    and every column in first_skill_column..header.cells.size {
+      header.cell(column) != ""
+        and is_amount(offer.cell(column))
+        and every earlier in first_skill_column..column {
+          header.name_key(earlier) != header.name_key(column)
+        }
+    }
+}
+
+spec fn is_valid_charity(row: Row) -> Bool {
+  skills = row.cells.size - first_skill_column
+  row.cell(0) != ""
+    and is_amount(row.cell(1))
+    and (every skill in 0..skills { meaning(row.for_skill(skill)) is not none })
+    and (any skill in 0..skills { is_amount(row.for_skill(skill)) })
+}
+
+pub spec fn is_valid(rows: [Row]) -> Bool {
+  rows.size > first_charity_row
+    and rows[0].has_label(0, "charity")
+    and rows[0].has_label(1, "budget")
+    and rows[0].cells.size > first_skill_column
+    and are_valid_skills(rows[0], rows[1])
+    and every at in first_charity_row..rows.size {
+      rows[at].cells.size == rows[0].cells.size
+        and is_valid_charity(rows[at])
+        and every earlier in first_charity_row..at {
+          rows[earlier].name_key(0) != rows[at].name_key(0)
+        }
+    }
+}
+
 fn Row.mistake(self, message: Str) -> Mistake { Mistake { line: @line, message } }
 
 // Leaves out rows of empty cells, which spreadsheets often add.
@@ -88,6 +134,9 @@ fn Row.number(self, column: Size, what: Str) -> Fraction {
 }
 
 fn Row.amount(self, column: Size, what: Str) -> Amount {
+  claim succeeds == is_amount(@cell(column))
+  claim if succeeds { means(@cell(column), result) }
+
   number = @number(column, what)
   if number.is_zero() { fail @mistake("{what} must be more than 0") }
   number
@@ -95,6 +144,7 @@ fn Row.amount(self, column: Size, what: Str) -> Amount {
 
 fn read_skills(header: Row, offer: Row) -> List<Skill> {
   proved require header.cells.size >= first_skill_column
+  claim succeeds == are_valid_skills(header, offer)
   claim if succeeds {
     header.cells.size == first_skill_column + result.size
       and every at, skill in result { is_skill_of(header, offer, at, skill) }
@@ -109,6 +159,10 @@ fn read_skills(header: Row, offer: Row) -> List<Skill> {
   for column in first_skill_column..header.cells.size {
     invariant column == first_skill_column + skills.size
     invariant every at, skill in skills { is_skill_of(header, offer, at, skill) }
+    invariant every key: Text {
+      names.has(key)
+        == any earlier in first_skill_column..column { header.name_key(earlier) == key }
+    }
 
     name = header.name(column, "skill", edit names)
     skills.push(Skill { name, hours: offer.amount(column, "the hours of {name}") })
@@ -119,7 +173,13 @@ fn read_skills(header: Row, offer: Row) -> List<Skill> {
 
 fn read_charity(row: Row, skills: [Skill], edit names: Set<Text>) -> Charity {
   proved require row.cells.size == first_skill_column + skills.size
+  claim succeeds == (is_valid_charity(row) and not (old names).has(row.name_key(0)))
   claim if succeeds { is_charity_of(row, result) }
+  claim if succeeds {
+    every key: Text {
+      names.has(key) == ((old names).has(key) or key == row.name_key(0))
+    }
+  }
 
   name = row.name(0, "charity", edit names)
   budget = row.amount(1, "the budget of {name}")
@@ -150,6 +210,7 @@ fn read_charity(row: Row, skills: [Skill], edit names: Set<Text>) -> Charity {
 }
 
 fn market_of(rows: [Row]) -> Market {
+  claim succeeds == is_valid(rows)
   claim if succeeds { is_market_of(rows, result) }
 
   header = rows.first() else fail Mistake { line: 1, message: "the sheet is empty" }
@@ -166,6 +227,12 @@ fn market_of(rows: [Row]) -> Market {
       is_charity_of(rows[first_charity_row + at], charity)
     }
 
+    invariant every key: Text {
+      names.has(key) == any earlier in first_charity_row..first_charity_row + done {
+        rows[earlier].name_key(0) == key
+      }
+    }
+
     row.check_width(header)
     charities.push(read_charity(row, skills, edit names))
   }
@@ -178,6 +245,7 @@ fn market_of(rows: [Row]) -> Market {
 }
 
 pub fn read_market(text: Str) -> Market {
+  claim succeeds == (read_rows(text) returns rows and is_valid(rows))
   claim if succeeds { is_market_of(read_rows(text), result) }
 
   market_of(read_rows(text))
