@@ -10,7 +10,7 @@ import ./market { Amount, Charity, Market, Skill }
 import ./numerals { meaning, means }
 
 // Every row has a name and a budget before its cells for the skills.
-const first_skill_column = 2
+pub const first_skill_column = 2
 
 // The header and the hours come first.
 pub const first_charity_row = 2

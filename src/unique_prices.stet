@@ -11,6 +11,7 @@ import ./clearing {
 }
 import ./lemmas
 import ./market { Market }
+import ./numerals { Ratio }
 
 pub spec fn same_prices(first: Outcome, second: Outcome) -> Bool {
   first.prices.size == second.prices.size and every skill in 0..first.prices.size {
@@ -51,7 +52,49 @@ pub proof fn scaling_changes_no_price(
   require is_rescaled(before, after, who, times, over), clears(before, first), clears(after, second)
   claim same_prices(first, second)
 
-  still_clears(before, after, who, times, over, first)
+  prove every charity in 0..before.charities.size { rates_alike(before, after, charity) } by {
+    factor = if charity == who {
+      Ratio { above: times, below: over }
+    } else {
+      Ratio { above: 1, below: 1 }
+    }
+
+    prove is_scaled_by(before, after, charity, factor)
+  }
+
+  prices_follow_preferences(before, after, first, second)
+}
+
+pub spec fn is_scaled_by(before: Market, after: Market, charity: Int, factor: Ratio) -> Bool {
+  factor.above > 0 and factor.below > 0 and every skill in 0..before.skills.size {
+    rating(after, charity, skill) * factor.below == rating(before, charity, skill) * factor.above
+  }
+}
+
+pub spec fn rates_alike(before: Market, after: Market, charity: Int) -> Bool {
+  any factor: Ratio { is_scaled_by(before, after, charity, factor) }
+}
+
+// The markets differ only in their names, and in the scale of each charity's ratings.
+pub spec fn are_alike(before: Market, after: Market) -> Bool {
+  after.skills.size == before.skills.size
+    and after.charities.size == before.charities.size
+    and (every at, skill in before.skills { after.skills[at].hours == skill.hours })
+    and every at, charity in before.charities {
+      after.charities[at].budget == charity.budget and rates_alike(before, after, at)
+    }
+}
+
+pub proof fn prices_follow_preferences(
+  before: Market,
+  after: Market,
+  first: Outcome,
+  second: Outcome,
+) {
+  require are_alike(before, after), clears(before, first), clears(after, second)
+  claim same_prices(first, second)
+
+  still_clears(before, after, first)
   prices_are_unique(after, first, second)
 }
 
@@ -63,24 +106,41 @@ pub proof fn prices_are_unique(market: Market, first: Outcome, second: Outcome) 
   none_is_dearer(market, second, first)
 }
 
-proof fn still_clears(
-  before: Market,
-  after: Market,
-  who: Int,
-  times: Int,
-  over: Int,
-  outcome: Outcome,
-) {
-  require is_rescaled(before, after, who, times, over), clears(before, outcome)
+proof fn still_clears(before: Market, after: Market, outcome: Outcome) {
+  require are_alike(before, after), clears(before, outcome)
   claim clears(after, outcome)
 
-  prove every skill in 0..before.skills.size {
-    every charity in 0..before.charities.size {
-      (rating(after, charity, skill) > 0) == (rating(before, charity, skill) > 0)
+  prove every charity in 0..before.charities.size {
+    chooses_alike(before, after, outcome, charity)
+  } by {
+    prove every factor: Ratio {
+      if is_scaled_by(before, after, charity, factor) {
+        chooses_alike(before, after, outcome, charity)
+      }
+    } by {
+      scale_changes_no_choice(before, after, outcome, charity, factor)
     }
   }
 
-  prove every charity in 0..before.charities.size { buys_best_value(after, outcome, charity) }
+  prove every skill in 0..before.skills.size { is_wanted(after, skill) == is_wanted(before, skill) }
+}
+
+spec fn chooses_alike(before: Market, after: Market, outcome: Outcome, charity: Int) -> Bool {
+  buys_best_value(after, outcome, charity) and every skill in 0..before.skills.size {
+    (rating(after, charity, skill) > 0) == (rating(before, charity, skill) > 0)
+  }
+}
+
+proof fn scale_changes_no_choice(
+  before: Market,
+  after: Market,
+  outcome: Outcome,
+  charity: Int,
+  factor: Ratio,
+) {
+  require after.skills.size == before.skills.size, is_scaled_by(before, after, charity, factor)
+  require buys_best_value(before, outcome, charity)
+  claim chooses_alike(before, after, outcome, charity)
 }
 
 spec fn is_dearer(first: Outcome, second: Outcome, skill: Int) -> Bool {
