@@ -31,18 +31,38 @@ fn Failure.report(self, message: Str) -> u8 {
 
 fn read_input(file: cli.FileOrDash?) -> List<u8> { io.reader_or_stdin(file?.path()).read_all() }
 
-fn main() -> u8 {
-  options = cli.read<Options>("volunteer-market") catch e { return cli.report(e) }
-  input = read_input(options.file) catch e { return Failure.unreadable.report("{e}") }
+fn report_for(text: Str) -> Text uses nothing {
+  claim succeeds == (sheet.read_rows(text) returns rows and sheet.is_valid(rows))
+
+  market = sheet.read_market(text)
+  report.write(market, auction.clear(market))
+}
+
+fn print_report(file: cli.FileOrDash?) -> u8 {
+  // What's printed depends on nothing but the sheet, so a tie is always settled in the same way.
+  claim if result == 0 {
+    any read_input(from) returned input {
+      from == file and input.utf8() is some(text) and io.printed() == report_for(text)
+    }
+  }
+
+  // No report is printed for a sheet that's refused.
+  claim result == 0 or result == Failure.lost_output.exit_code or io.printed() == ""
+
+  input = read_input(file) catch e { return Failure.unreadable.report("{e}") }
   text = input.utf8() else return Failure.bad_sheet.report("the sheet must be CSV text in UTF-8")
-  market = sheet.read_market(text) catch mistake {
+  output = report_for(text) catch mistake {
     return Failure.bad_sheet.report("line {mistake.line}: {mistake.message}")
   }
 
-  output = report.write(market, auction.clear(market))
   io.with_stdout(add => add(output)) catch e {
     return Failure.lost_output.report("the output is incomplete: {e}")
   }
 
   0
+}
+
+fn main() -> u8 {
+  options = cli.read<Options>("volunteer-market") catch e { return cli.report(e) }
+  print_report(options.file)
 }
