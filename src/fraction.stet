@@ -17,6 +17,14 @@ pub spec fn Fraction.is_ratio(self, above: Int, below: Int) -> Bool {
   below > 0 and @above() * below == above * @below()
 }
 
+pub spec fn Fraction.is_sum(self, a: Fraction, b: Fraction) -> Bool {
+  @is_ratio(a.above() * b.below() + b.above() * a.below(), a.below() * b.below())
+}
+
+pub spec fn Fraction.is_difference(self, a: Fraction, b: Fraction) -> Bool {
+  @is_ratio(a.above() * b.below() - b.above() * a.below(), a.below() * b.below())
+}
+
 pub proof fn equal_values_are_equal(a: Fraction, b: Fraction) {
   claim (a == b) == a.is_ratio(b.above(), b.below())
 
@@ -76,20 +84,14 @@ pub fn least(a: Fraction, b: Fraction) -> Fraction {
 }
 
 pub fn Fraction.add(self, other: Fraction) -> Fraction {
-  claim result.is_ratio(
-    @above() * other.below() + other.above() * @below(),
-    @below() * other.below(),
-  )
+  claim result.is_sum(self, other)
 
   sum = @numerator.mul(other.denominator).add(other.numerator.mul(@denominator))
   Fraction(sum, @denominator.mul(other.denominator))
 }
 
 pub fn Fraction.sub(self, other: Fraction) -> Fraction {
-  claim result.is_ratio(
-    @above() * other.below() - other.above() * @below(),
-    @below() * other.below(),
-  )
+  claim result.is_difference(self, other)
 
   difference = @numerator.mul(other.denominator).checked_sub(other.numerator.mul(@denominator))
     else panic("a fraction is never negative")
