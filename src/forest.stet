@@ -174,6 +174,20 @@ pub spec fn is_tree(links: Links, root: Int, group: [Branch]) -> Bool {
     }
 }
 
+pub proof fn tree_grows(links: Links, root: Int, group: [Branch], branch: Branch) {
+  require is_tree(links, root, group), not contains(group, branch.skill)
+  require is_attached(links, root, group + [branch], group.size)
+  claim is_tree(links, root, group + [branch]) and contains(group + [branch], branch.skill)
+  claim every skill in 0..links.skills() {
+    if contains(group, skill) { contains(group + [branch], skill) }
+  }
+
+  prove (group + [branch])[group.size] == branch
+  prove every at in 0..group.size { is_attached(links, root, group + [branch], at) } by {
+    prove is_attached(links, root, group, at)
+  }
+}
+
 // The group has each skill that the charity is linked to.
 pub spec fn covers(links: Links, group: [Branch], charity: Int) -> Bool {
   every s in 0..links.skills() {

@@ -2,6 +2,8 @@
 import big { Nat }
 import ./divisors { are_coprime, divides }
 
+part proofs/fraction
+
 pub type Positive = Nat where not it.is_zero()
 
 pub type Fraction { pub readonly numerator: Nat, pub readonly denominator: Positive }

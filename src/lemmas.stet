@@ -29,6 +29,14 @@ pub proof fn sum_of_weighted_difference(
   sum_scaled(xs, b, g, x => b * g(x))
 }
 
+pub proof fn sums_in_proportion(xs: [Int], a: Int, f: fn(Int) -> Int, b: Int, g: fn(Int) -> Int) {
+  require every x in xs { a * f(x) == b * g(x) }
+  claim a * xs.sum(f) == b * xs.sum(g)
+
+  sum_scaled(xs, a, f, x => a * f(x))
+  sum_scaled(xs, b, g, x => a * f(x))
+}
+
 pub proof fn nothing_is_received_free(market: Market, outcome: Outcome, charity: Int, skill: Int) {
   require clears(market, outcome), received(outcome, charity, skill) > 0
   claim price(outcome, skill) > 0

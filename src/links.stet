@@ -1,4 +1,5 @@
 // Who spends how many points on what, during an auction.
+import ./forest { contains, covers, covers_buyers, is_forest, is_group, is_tree }
 import ./fraction { Fraction }
 import ./market { Market }
 
@@ -108,21 +109,132 @@ pub fn Links.spend_less(edit self, charity: Size, skill: Size, points: Fraction)
   }
 }
 
-// Returns every skill that links lead to from the charity, each after its parent.
-pub fn Links.group_of(self, charity: Size) -> List<Branch> {
-  var group = @spending[charity].map((skill, _) => Branch { skill, buyer: charity, parent: none })
-  var at: Size = 0
-  while at < group.size {
-    branch = group[at]
-    for buyer in @buyers[branch.skill] {
-      if buyer == branch.buyer { continue }
-      for skill, _ in @spending[buyer] {
-        if skill != branch.skill { group.push(Branch { skill, buyer, parent: at }) }
-      }
+// Adds a branch for each of the buyer's other skills, after the one at position `at`.
+fn Links.branch_out(self, edit group: List<Branch>, at: Size, buyer: Size, root: ProofOnly<Size>) {
+  proved require is_tree(self, root, group) and at < group.size and @has(buyer, group[at].skill)
+  proved require buyer != group[at].buyer
+    and forest.is_new(self, root, group, buyer, group[at].skill)
+  claim is_tree(self, root, group) and covers(self, group, buyer)
+  claim is_extended(old group, group, at, buyer)
+
+  bought = group[at].skill
+  spending = @spending[buyer]
+  for skill, _ in spending {
+    invariant is_tree(self, root, group) and is_extended(old group, group, at, buyer)
+    invariant every added in (old group).size..group.size { not _rest.has(group[added].skill) }
+    invariant every done, _ in spending { _rest.has(done) or contains(group, done) }
+
+    if skill == bought { continue }
+    branch = Branch { skill, buyer, parent: at }
+    proof forest.tree_grows(self, root, group, branch)
+    group.push(branch)
+  }
+}
+
+spec fn is_extended(before: [Branch], after: [Branch], parent: Int, buyer: Int) -> Bool {
+  before.size <= after.size
+    and (every at in 0..before.size { after[at] == before[at] })
+    and every at in before.size..after.size {
+      after[at].buyer == buyer and after[at].parent is some(found) and found == parent
+    }
+}
+
+fn Links.first_branches(self, charity: Size) -> List<Branch> {
+  proved require charity < @charities()
+  claim is_tree(self, charity, result) and covers(self, result, charity)
+  claim every branch in result { branch.parent is none and branch.buyer == charity }
+
+  var group = List<Branch>()
+  spending = @spending[charity]
+  for skill, _ in spending {
+    invariant is_tree(self, charity, group)
+    invariant every branch in group {
+      branch.parent is none and branch.buyer == charity and not _rest.has(branch.skill)
     }
 
+    invariant every done, _ in spending { _rest.has(done) or contains(group, done) }
+
+    branch = Branch { skill, buyer: charity, parent: none }
+    proof forest.tree_grows(self, charity, group, branch)
+    group.push(branch)
+  }
+
+  group
+}
+
+// The search has found all the skills of the root, of each branch's buyer, and of every buyer of
+// the first `done` branches.
+spec fn Links.is_searched(self, root: Int, group: [Branch], done: Int) -> Bool {
+  is_tree(self, root, group)
+    and done <= group.size
+    and covers(self, group, root)
+    and (every branch in group { covers(self, group, branch.buyer) })
+    and every at in 0..done { covers_buyers(self, group, group[at].skill) }
+}
+
+// Returns every skill that links lead to from the charity, each after its parent.
+pub fn Links.group_of(self, charity: Size) -> List<Branch> {
+  proved require is_forest(self) and charity < @charities()
+  claim is_group(self, charity, result)
+
+  var group = @first_branches(charity)
+  var at: Size = 0
+  while at < group.size {
+    invariant @is_searched(charity, group, at)
+    invariant every branch in group {
+      if branch.parent is some(parent) { parent < at }
+    }
+
+    decreases @skills() - at
+
+    proof forest.tree_is_bounded(self, charity, group)
+    prove forest.is_attached(self, charity, group, at)
+    branch = group[at]
+    buyers = @buyers[branch.skill]
+    for buyer in buyers {
+      invariant @is_searched(charity, group, at) and at < group.size and group[at] == branch
+      invariant every found in group {
+        if found.parent is some(parent) {
+          parent < at or (parent == at and not _rest.has(found.buyer))
+        }
+      }
+
+      invariant every done in buyers { _rest.has(done) or covers(self, group, done) }
+
+      if buyer == branch.buyer { continue }
+      proof forest.leads_somewhere_new(self, charity, group, at, buyer)
+      spec before = group
+      @branch_out(edit group, at, buyer, proof_only(charity))
+      proof @search_goes_on(charity, before, group, at, buyer)
+    }
+
+    prove every c in 0..@charities() {
+      if @has(c, branch.skill) { buyers.has(Size(c)) and covers(self, group, Size(c)) }
+    }
+
+    prove covers_buyers(self, group, branch.skill)
     at += 1
   }
 
   group
+}
+
+proof fn Links.search_goes_on(
+  self,
+  root: Int,
+  before: [Branch],
+  after: [Branch],
+  at: Int,
+  buyer: Int,
+) {
+  require @is_searched(root, before, at), is_extended(before, after, at, buyer)
+  require is_tree(self, root, after), covers(self, after, buyer)
+  claim @is_searched(root, after, at)
+  claim every charity in 0..@charities() {
+    if covers(self, before, charity) { covers(self, after, charity) }
+  }
+
+  prove every skill in 0..@skills() {
+    if contains(before, skill) { contains(after, skill) }
+  }
 }
