@@ -13,15 +13,55 @@
 // It ends because between two rises the group only grows, and because one set of links suits just
 // one range of the newcomer's spending, which only goes up.
 import big { Nat }
-import ./clearing { Outcome }
+import ./bidding { free_usefulness, is_fair_rate, is_free, opened, takes_free_skills }
+import ./books { hours, is_as_good, is_bidding, is_cleared, is_fair, is_paid_for, unit }
+import ./clearing { Outcome, rating }
 import ./fraction { Fraction }
+import ./ledger { Ledger }
+import ./lemmas
 import ./links { Branch, Links }
 import ./market { Market }
+
+part auction/opening, auction/outcome
 
 type Auction {
   market: read Market,
   prices: List<Fraction>,  // A price is 0 until a charity that wants the skill has joined.
   links: Links,
+  ledger: ProofOnly<Ledger>,  // the same prices and points, over one denominator
+}
+
+// The link holds `above / below` points, or else there's none and that's 0.
+spec fn holds(links: Links, charity: Int, skill: Int, above: Int, below: Int) -> Bool {
+  if links.amount(charity, skill) is some(points) {
+    points.is_ratio(above, below)
+  } else {
+    above == 0
+  }
+}
+
+spec fn Auction.matches_ledger(self) -> Bool {
+  @prices.size == @links.skills()
+    and (every skill, price in @prices { price.is_ratio(@ledger.price(skill), @ledger.scale) })
+    and every c in 0..@links.charities() {
+      every s in 0..@links.skills() {
+        holds(@links, c, s, @ledger.paid(c, s), @ledger.scale * unit(@market))
+      }
+    }
+}
+
+spec fn Auction.is_sound(self) -> Bool {
+  @matches_ledger() and books.is_sound(@market, @links, @ledger)
+}
+
+spec fn Auction.is_cleared_for(self, count: Int) -> Bool {
+  @matches_ledger() and is_cleared(@market, @links, @ledger, count)
+}
+
+spec fn Auction.is_bidding(self, newcomer: Int, unspent: Fraction) -> Bool {
+  @matches_ledger()
+    and is_bidding(@market, @links, @ledger, newcomer)
+    and unspent.is_ratio(books.unspent(@market, @ledger, newcomer), @ledger.scale * unit(@market))
 }
 
 // A skill outside the group that a member would start to buy if the group's prices were multiplied
@@ -32,46 +72,8 @@ fn Alternative.rise(self) -> Fraction {
   Fraction(@times.checked_sub(@over) else panic("a member buys only its best values"), @over)
 }
 
-fn Auction.rating(self, charity: Size, skill: Size) -> Fraction {
-  Fraction.whole(@market.charities[charity].ratings[skill])
-}
-
 fn Auction.cost_of_all_hours(self, skill: Size) -> Fraction {
   @prices[skill].mul(@market.skills[skill].hours)
-}
-
-// Gives the newcomer its first links, and returns the points that it has left. Skills that nobody
-// wanted before are free, so it starts with those, at prices in proportion to its ratings.
-fn Auction.open_bidding(edit self, newcomer: Size) -> Fraction {
-  var free = List<Size>(), free_usefulness = Fraction.zero(), best: (Size, Fraction)? = none
-  for skill, price in @prices {
-    rating = @rating(newcomer, skill)
-    if rating.is_zero() { continue }
-    if price.is_zero() {
-      free.push(skill)
-      free_usefulness = free_usefulness.add(rating.mul(@market.skills[skill].hours))
-    } else {
-      points_per_use = price.div(rating)
-      if best is some((_, least)) and not points_per_use.is_below(least) { continue }
-      best = (skill, points_per_use)
-    }
-  }
-
-  budget = @market.charities[newcomer].budget
-  if free.is_empty() {
-    (skill, _) = best else panic("every charity wants some skill")
-    @links.add(newcomer, skill, Fraction.zero())
-    return budget
-  }
-
-  var rate = budget.div(free_usefulness)
-  if best is some((_, least)) and least.is_below(rate) { rate = least }
-  for skill in free {
-    @prices[skill] = rate.mul(@rating(newcomer, skill))
-    @links.add(newcomer, skill, @cost_of_all_hours(skill))
-  }
-
-  budget.sub(rate.mul(free_usefulness))
 }
 
 // Returns the buyer of one skill that rates another the highest beside it, unless all rate that 0.
@@ -174,36 +176,12 @@ fn Auction.admit(edit self, newcomer: Size) {
   }
 }
 
-fn Auction.outcome(self) -> Outcome {
-  var numbers = copy @prices, purchases = List<(Size, Size, Fraction)>()
-  for skill, price in @prices {
-    invariant numbers.size == @prices.size + purchases.size and numbers[..@prices.size] == @prices
-    invariant every at, purchase in purchases { numbers[@prices.size + at] == purchase.2 }
-
-    for charity in @links.buyers(skill) {
-      invariant numbers.size == @prices.size + purchases.size and numbers[..@prices.size] == @prices
-      invariant every at, purchase in purchases { numbers[@prices.size + at] == purchase.2 }
-
-      hours = @links.points(charity, skill).div(price)
-      numbers.push(hours)
-      purchases.push((charity, skill, hours))
-    }
-  }
-
-  denominator = fraction.common_denominator(numbers)
-  var hours = List.filled(@market.charities.size, List.filled(@prices.size, Nat.zero()))
-  for (charity, skill, amount) in purchases {
-    hours[charity][skill] = amount.numerator_over(denominator)
-  }
-
-  Outcome { denominator, prices: @prices.map(price => price.numerator_over(denominator)), hours }
-}
-
 fn run(market: Market) -> Outcome {
   var auction = Auction {
     market,
     prices: List.filled(market.skills.size, Fraction.zero()),
     links: Links(market),
+    ledger: proof_only(books.empty_ledger(market)),
   }
 
   for charity in 0..market.charities.size { auction.admit(charity) }

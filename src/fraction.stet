@@ -19,6 +19,10 @@ pub spec fn Fraction.is_ratio(self, above: Int, below: Int) -> Bool {
   below > 0 and @above() * below == above * @below()
 }
 
+pub spec fn Fraction.is_less(self, other: Fraction) -> Bool {
+  @above() * other.below() < other.above() * @below()
+}
+
 pub spec fn Fraction.is_sum(self, a: Fraction, b: Fraction) -> Bool {
   @is_ratio(a.above() * b.below() + b.above() * a.below(), a.below() * b.below())
 }
@@ -73,14 +77,14 @@ pub fn Fraction.zero() -> Fraction { Fraction.whole(Nat.zero()) }
 pub fn Fraction.is_zero(self) -> Bool { @numerator.is_zero() }
 
 pub fn Fraction.is_below(self, other: Fraction) -> Bool {
-  claim result == (@above() * other.below() < other.above() * @below())
+  claim result == @is_less(other)
 
   @numerator.mul(other.denominator).compare(other.numerator.mul(@denominator)) < 0
 }
 
 pub fn least(a: Fraction, b: Fraction) -> Fraction {
   claim result == a or result == b
-  claim not a.is_below(result) and not b.is_below(result)
+  claim not a.is_less(result) and not b.is_less(result)
 
   if b.is_below(a) { b } else { a }
 }

@@ -48,7 +48,7 @@ pub proof fn Fraction.divides(self, a: Fraction, x: Int, u: Int, b: Fraction, y:
 
 pub proof fn compares(a: Fraction, x: Int, u: Int, b: Fraction, y: Int, v: Int) {
   require a.is_ratio(x, u), b.is_ratio(y, v)
-  claim (a.above() * b.below() < b.above() * a.below()) == (x * v < y * u)
+  claim a.is_less(b) == (x * v < y * u)
   claim (a.above() * b.below() == b.above() * a.below()) == (x * v == y * u)
 
   same_sign(

@@ -1,0 +1,364 @@
+// A newcomer's first links.
+part of auction
+
+fn Auction.rating(self, charity: Size, skill: Size) -> Fraction {
+  claim result.is_ratio(rating(@market, charity, skill), 1)
+
+  Fraction.whole(@market.charities[charity].ratings[skill])
+}
+
+// The newcomer wants the skill, and nobody did before.
+fn Auction.is_free(self, newcomer: Size, skill: Size) -> Bool {
+  proved require @matches_ledger() and skill < @prices.size
+  claim result == is_free(@market, @ledger, newcomer, skill)
+
+  proof @prices[skill].has_sign_of(@ledger.price(skill), @ledger.scale)
+  @prices[skill].is_zero() and not @market.charities[newcomer].ratings[skill].is_zero()
+}
+
+// Returns the free skills, and the usefulness of all their hours.
+fn Auction.free_skills(self, newcomer: Size) -> (List<Bool>, Fraction) {
+  proved require @is_sound() and newcomer < @market.charities.size
+  claim marks_free_skills(@market, @ledger, newcomer, result.0) and result.0.size == @prices.size
+  claim result.1.is_ratio(free_usefulness(@market, @ledger, newcomer, @prices.size), unit(@market))
+
+  var marks = List<Bool>(), total = Fraction.zero()
+  for at, skill in @market.skills {
+    invariant marks.size == at and marks_free_skills(@market, @ledger, newcomer, marks)
+    invariant total.is_ratio(free_usefulness(@market, @ledger, newcomer, at), unit(@market))
+
+    marks.push(@is_free(newcomer, at))
+    if not marks[at] { continue }
+    rated = @rating(newcomer, at)
+    usefulness = rated.mul(skill.hours)
+    spec before = total
+    total = total.add(usefulness)
+    proof {
+      usefulness.multiplies(
+        rated,
+        rating(@market, newcomer, at),
+        1,
+        skill.hours,
+        hours(@market, at),
+        unit(@market),
+      )
+      total.adds(
+        before,
+        free_usefulness(@market, @ledger, newcomer, at),
+        usefulness,
+        bidding.free_use(@market, @ledger, newcomer, at),
+        unit(@market),
+      )
+    }
+  }
+
+  (marks, total)
+}
+
+spec fn marks_free_skills(market: Market, ledger: Ledger, newcomer: Int, marks: [Bool]) -> Bool {
+  every skill, mark in marks { mark == is_free(market, ledger, newcomer, skill) }
+}
+
+type Buy { skill: Size, points_per_use: Fraction }
+
+// It's the best value among those of the first `count` skills that have a price, if any is wanted.
+spec fn is_best_buy(market: Market, ledger: Ledger, newcomer: Int, count: Int, best: Buy?) -> Bool {
+  buy = best
+    else return every s in 0..count { ledger.price(s) == 0 or rating(market, newcomer, s) == 0 }
+  buy.skill < count
+    and ledger.price(buy.skill) > 0
+    and rating(market, newcomer, buy.skill) > 0
+    and buy.points_per_use.is_ratio(
+      ledger.price(buy.skill),
+      ledger.scale * rating(market, newcomer, buy.skill),
+    )
+    and every s in 0..count {
+      ledger.price(s) == 0 or is_as_good(market, ledger, newcomer, buy.skill, s)
+    }
+}
+
+fn Auction.best_buy(self, newcomer: Size) -> Buy? {
+  proved require @is_sound() and newcomer < @market.charities.size
+  claim is_best_buy(@market, @ledger, newcomer, @prices.size, result)
+
+  var best: Buy? = none
+  for skill, price in @prices {
+    invariant is_best_buy(@market, @ledger, newcomer, skill, best)
+
+    rated = @rating(newcomer, skill)
+    proof price.has_sign_of(@ledger.price(skill), @ledger.scale)
+    if rated.is_zero() or price.is_zero() { continue }
+    buy = Buy { skill, points_per_use: price.div(rated) }
+    proof buy.points_per_use.divides(
+      price,
+      @ledger.price(skill),
+      @ledger.scale,
+      rated,
+      rating(@market, newcomer, skill),
+      1,
+    )
+    proof @compare_buys(newcomer, best, buy)
+    if best is some(other) and not buy.points_per_use.is_below(other.points_per_use) { continue }
+    best = buy
+  }
+
+  best
+}
+
+proof fn Auction.compare_buys(self, newcomer: Int, best: Buy?, buy: Buy) {
+  spec (price, rated) = (@ledger.price(buy.skill), rating(@market, newcomer, buy.skill))
+
+  require @is_sound(),
+    buy.skill < @prices.size,
+    is_best_buy(@market, @ledger, newcomer, buy.skill, best)
+  require price > 0, rated > 0, buy.points_per_use.is_ratio(price, @ledger.scale * rated)
+
+  claim if best is some(other) and not buy.points_per_use.is_less(other.points_per_use) {
+    is_best_buy(@market, @ledger, newcomer, buy.skill + 1, best)
+  } else {
+    is_best_buy(@market, @ledger, newcomer, buy.skill + 1, buy)
+  }
+
+  if best is some(other) {
+    (other_price, other_rated) =
+      (@ledger.price(other.skill), rating(@market, newcomer, other.skill))
+    fraction.compares(
+      buy.points_per_use,
+      price,
+      @ledger.scale * rated,
+      other.points_per_use,
+      other_price,
+      @ledger.scale * other_rated,
+    )
+    prove buy.points_per_use.is_less(other.points_per_use)
+      == (other_rated * price < rated * other_price)
+    prove every s in 0..buy.skill {
+      if buy.points_per_use.is_less(other.points_per_use) and @ledger.price(s) != 0 {
+        is_as_good(@market, @ledger, newcomer, buy.skill, s)
+      }
+    } by {
+      prove is_paid_for(@market, @ledger, s)
+        and is_as_good(@market, @ledger, newcomer, other.skill, s)
+      lemmas.ratios_are_ordered(
+        rated,
+        price,
+        other_rated,
+        other_price,
+        rating(@market, newcomer, s),
+        @ledger.price(s),
+      )
+    }
+  } else {
+    prove every s in 0..buy.skill { is_paid_for(@market, @ledger, s) }
+  }
+}
+
+// Sells the newcomer all of each free skill, at `rate` points for each unit of usefulness.
+fn Auction.take_free_skills(edit self, newcomer: Size, free: [Bool], rate: Fraction) {
+  spec now = opened(old @market, old @ledger, newcomer, rate.above(), rate.below())
+  proved require @is_cleared_for(newcomer) and newcomer < @market.charities.size
+  proved require marks_free_skills(@market, @ledger, newcomer, free) and free.size == @prices.size
+  claim @matches_ledger() and @ledger == now
+  claim takes_free_skills(@market, old @links, old @ledger, @links, newcomer, free.size)
+
+  for skill, is_taken in free {
+    invariant @prices.size == free.size
+      and takes_free_skills(@market, old @links, @ledger, @links, newcomer, skill)
+    invariant every s, price in @prices {
+      if s < skill and free[s] {
+        price.is_ratio(now.price(s), now.scale)
+      } else {
+        price == (old @prices)[s]
+      }
+    }
+
+    invariant every c in 0..@links.charities() {
+      every s in 0..@links.skills() {
+        if c == newcomer and s < skill and free[s] {
+          holds(@links, c, s, now.paid(c, s), now.scale * unit(@market))
+        } else {
+          @links.amount(c, s) == (old @links).amount(c, s)
+        }
+      }
+    }
+
+    if not is_taken { continue }
+    rated = @rating(newcomer, skill)
+    @prices[skill] = rate.mul(rated)
+    cost = @cost_of_all_hours(skill)
+    proof {
+      @prices[skill].multiplies(
+        rate,
+        rate.above() * @ledger.scale,
+        now.scale,
+        rated,
+        rating(@market, newcomer, skill),
+        1,
+      )
+      cost.multiplies(
+        @prices[skill],
+        now.price(skill),
+        now.scale,
+        @market.skills[skill].hours,
+        hours(@market, skill),
+        unit(@market),
+      )
+      prove now.paid(newcomer, skill) == now.price(skill) * hours(@market, skill)
+      prove every c in 0..@links.charities() { not @links.has(c, skill) } by {
+        prove is_fair(@market, old @links, @ledger, c, skill)
+      }
+    }
+
+    spec before = @links
+    @links.add(newcomer, skill, cost)
+    proof bidding.linking_a_lone_skill_makes_no_cycle(before, @links, newcomer, skill)
+  }
+
+  prove every s, price in @prices { price.is_ratio(now.price(s), now.scale) } by {
+    prove (old @prices)[s].is_ratio(@ledger.price(s), @ledger.scale)
+  }
+
+  prove every c in 0..@links.charities() {
+    every s in 0..@links.skills() {
+      holds(@links, c, s, now.paid(c, s), now.scale * unit(@market))
+    }
+  } by {
+    prove holds(old @links, c, s, @ledger.paid(c, s), @ledger.scale * unit(@market))
+    finer_units(old @links, c, s, @ledger.paid(c, s), @ledger.scale, unit(@market), rate.below())
+  }
+
+  @ledger = proof_only(now)
+}
+
+proof fn finer_units(
+  links: Links,
+  charity: Int,
+  skill: Int,
+  paid: Int,
+  scale: Int,
+  unit: Int,
+  finer: Int,
+) {
+  require holds(links, charity, skill, paid, scale * unit), finer > 0
+  claim holds(links, charity, skill, finer * paid, (scale * finer) * unit)
+}
+
+// Gives the newcomer its first links, and returns the points that it has left. Skills that nobody
+// wanted before are free, so it starts with those, at prices in proportion to its ratings.
+fn Auction.open_bidding(edit self, newcomer: Size) -> Fraction {
+  proved require @is_cleared_for(newcomer) and newcomer < @market.charities.size
+  claim @is_bidding(newcomer, result)
+
+  spec was = self
+  spec units = free_usefulness(@market, @ledger, newcomer, @prices.size)
+  (free, usefulness) = @free_skills(newcomer)
+  best = @best_buy(newcomer)
+  budget = @market.charities[newcomer].budget
+  proof usefulness.has_sign_of(units, unit(@market))
+  if usefulness.is_zero() {
+    proof @nothing_is_free(newcomer, best)
+    buy = best else panic("every charity wants some skill")
+    @links.add(newcomer, buy.skill, Fraction.zero())
+    proof bidding.first_link_keeps_books(@market, was.links, @links, @ledger, newcomer, buy.skill)
+    return budget
+  }
+
+  affordable = budget.div(usefulness)
+  rate = if best is some(buy) {
+    fraction.least(affordable, buy.points_per_use)
+  } else {
+    copy affordable
+  }
+
+  proof @rate_is_fair(newcomer, best, affordable, rate)
+  @take_free_skills(newcomer, free, rate)
+  proof bidding.opening_keeps_books(
+    @market,
+    was.links,
+    was.ledger,
+    @links,
+    newcomer,
+    rate.above(),
+    rate.below(),
+  )
+  spent = rate.mul(usefulness)
+  spec (whole, over) = (books.budget(@market, newcomer), rate.below() * unit(@market))
+  proof {
+    spent.multiplies(rate, rate.above(), rate.below(), usefulness, units, unit(@market))
+    affordable.divides(budget, whole, unit(@market), usefulness, units, unit(@market))
+    fraction.compares(affordable, whole, units, rate, rate.above(), rate.below())
+    fraction.compares(budget, whole * rate.below(), over, spent, rate.above() * units, over)
+    prove not budget.is_less(spent)
+  }
+
+  left = budget.sub(spent)
+  proof left.subtracts(budget, whole * rate.below(), spent, rate.above() * units, over)
+  proof left.restate(
+    whole * rate.below() - rate.above() * units,
+    over,
+    books.unspent(@market, @ledger, newcomer),
+    @ledger.scale * unit(@market),
+  )
+  left
+}
+
+proof fn Auction.nothing_is_free(self, newcomer: Int, best: Buy?) {
+  require @is_sound(), 0 <= newcomer < @market.charities.size
+  require is_best_buy(@market, @ledger, newcomer, @prices.size, best),
+    free_usefulness(@market, @ledger, newcomer, @prices.size) == 0
+  claim best is some(buy) and books.is_best(@market, @ledger, newcomer, buy.skill)
+
+  if @market.charities[newcomer].ratings.find_where(each => each.value() > 0) is some(wanted) {
+    prove rating(@market, newcomer, wanted) > 0 and not is_free(@market, @ledger, newcomer, wanted)
+  }
+}
+
+proof fn Auction.rate_is_fair(
+  self,
+  newcomer: Int,
+  best: Buy?,
+  affordable: Fraction,
+  rate: Fraction,
+) {
+  require @is_sound(),
+    is_best_buy(@market, @ledger, newcomer, @prices.size, best),
+    affordable.above() > 0
+  require if best is some(buy) {
+    (rate == affordable or rate == buy.points_per_use) and not buy.points_per_use.is_less(rate)
+  } else {
+    rate == affordable
+  }
+
+  claim is_fair_rate(@market, @ledger, newcomer, rate.above(), rate.below())
+
+  prove every s in 0..@prices.size { is_paid_for(@market, @ledger, s) }
+
+  if best is some(buy) {
+    (price, rated) = (@ledger.price(buy.skill), rating(@market, newcomer, buy.skill))
+    buy.points_per_use.has_sign_of(price, @ledger.scale * rated)
+    fraction.compares(
+      buy.points_per_use,
+      price,
+      @ledger.scale * rated,
+      rate,
+      rate.above(),
+      rate.below(),
+    )
+    prove every s in 0..@prices.size {
+      if @ledger.price(s) != 0 {
+        (rate.above() * @ledger.scale) * rating(@market, newcomer, s)
+          <= rate.below() * @ledger.price(s)
+      }
+    } by {
+      prove is_as_good(@market, @ledger, newcomer, buy.skill, s)
+      lemmas.ratios_are_ordered(
+        rate.below(),
+        rate.above() * @ledger.scale,
+        rated,
+        price,
+        rating(@market, newcomer, s),
+        @ledger.price(s),
+      )
+    }
+  }
+}
