@@ -13,16 +13,21 @@
 // It ends because between two rises the group only grows, and because one set of links suits just
 // one range of the newcomer's spending, which only goes up.
 import big { Nat }
-import ./bidding { free_usefulness, is_fair_rate, is_free, opened, takes_free_skills }
-import ./books { hours, is_as_good, is_bidding, is_cleared, is_fair, is_paid_for, unit }
+import ./bidding {
+  free_usefulness, is_fair_rate, is_free, opened, stay_best, takes_free_skills, ties_at,
+}
+import ./books {
+  hours, is_as_good, is_bidding, is_cleared, is_fair, is_paid_for, stays_as_good, unit,
+}
 import ./clearing { Outcome, rating }
+import ./forest { contains }
 import ./fraction { Fraction }
 import ./ledger { Ledger }
 import ./lemmas
 import ./links { Branch, Links }
 import ./market { Market }
 
-part auction/opening, auction/outcome
+part auction/opening, auction/alternatives, auction/outcome
 
 type Auction {
   market: read Market,
@@ -64,60 +69,8 @@ spec fn Auction.is_bidding(self, newcomer: Int, unspent: Fraction) -> Bool {
     and unspent.is_ratio(books.unspent(@market, @ledger, newcomer), @ledger.scale * unit(@market))
 }
 
-// A skill outside the group that a member would start to buy if the group's prices were multiplied
-// by `times / over`.
-type Alternative { charity: Size, skill: Size, times: Nat, over: Nat }
-
-fn Alternative.rise(self) -> Fraction {
-  Fraction(@times.checked_sub(@over) else panic("a member buys only its best values"), @over)
-}
-
 fn Auction.cost_of_all_hours(self, skill: Size) -> Fraction {
   @prices[skill].mul(@market.skills[skill].hours)
-}
-
-// Returns the buyer of one skill that rates another the highest beside it, unless all rate that 0.
-fn keenest_buyer(market: Market, buyers: [Size], bought: Size, other: Size) -> Size? {
-  var keenest: Size? = none
-  for buyer in buyers {
-    ratings = market.charities[buyer].ratings
-    if ratings[other].is_zero() { continue }
-    if keenest is some(rival) {
-      theirs = market.charities[rival].ratings
-      if ratings[other].mul(theirs[bought]).compare(theirs[other].mul(ratings[bought])) <= 0 {
-        continue
-      }
-    }
-
-    keenest = buyer
-  }
-
-  keenest
-}
-
-// Returns the alternative that the smallest rise would reach. Most of the time is spent here, so
-// the factors are compared without being put in lowest terms.
-fn Auction.nearest_alternative(self, group: [Branch]) -> Alternative? {
-  var is_inside = List.filled(@prices.size, false), nearest: Alternative? = none
-  for branch in group { is_inside[branch.skill] = true }
-  for branch in group {
-    buyers = @links.buyers(branch.skill)
-    paid = @prices[branch.skill]
-    for skill, price in @prices {
-      if is_inside[skill] { continue }
-      charity = keenest_buyer(@market, buyers, branch.skill, skill) else continue
-      ratings = @market.charities[charity].ratings
-      times = price.numerator.mul(paid.denominator).mul(ratings[branch.skill])
-      over = price.denominator.mul(paid.numerator).mul(ratings[skill])
-      if nearest is some(other) and times.mul(other.over).compare(other.times.mul(over)) >= 0 {
-        continue
-      }
-
-      nearest = Alternative { charity, skill, times, over }
-    }
-  }
-
-  nearest
 }
 
 // Returns what each branch's skill costs, together with all the skills beyond it.

@@ -59,11 +59,14 @@ pub fn Links.new(market: Market) -> Links {
   }
 }
 
-pub fn Links.buyers(self, skill: Size) -> List<Size> {
-  claim every charity in result { @has(charity, skill) }
-  claim every charity in 0..@charities() {
-    if @has(charity, skill) { result.has(Size(charity)) }
+pub spec fn Links.are_buyers(self, charities: [Size], skill: Int) -> Bool {
+  (every charity in charities { @has(charity, skill) }) and every charity in 0..@charities() {
+    if @has(charity, skill) { charities.has(Size(charity)) }
   }
+}
+
+pub fn Links.buyers(self, skill: Size) -> List<Size> {
+  claim @are_buyers(result, skill)
 
   @buyers[skill].keys()
 }
