@@ -14,20 +14,25 @@
 // one range of the newcomer's spending, which only goes up.
 import big { Nat }
 import ./bidding {
-  free_usefulness, is_fair_rate, is_free, opened, stay_best, takes_free_skills, ties_at,
+  free_usefulness, has_tie, is_cut_if_emptied, is_fair_rate, is_free, is_ready, is_rise, opened,
+  stay_best, takes_free_skills, ties_at, unreached,
 }
 import ./books {
   hours, is_as_good, is_bidding, is_cleared, is_fair, is_paid_for, stays_as_good, unit,
 }
 import ./clearing { Outcome, rating }
-import ./forest { contains }
+import ./forest { contains, is_attached, is_within }
 import ./fraction { Fraction }
-import ./ledger { Ledger }
+import ./ledger {
+  Ledger, branch_cost, branches_cost_something, cost_beyond, gain, growth, is_raised, loss,
+  new_points, no_child_comes_first,
+}
 import ./lemmas
 import ./links { Branch, Links }
 import ./market { Market }
+import ./progress
 
-part auction/opening, auction/alternatives, auction/outcome
+part auction/opening, auction/alternatives, auction/rising, auction/outcome
 
 type Auction {
   market: read Market,
@@ -73,63 +78,74 @@ fn Auction.cost_of_all_hours(self, skill: Size) -> Fraction {
   @prices[skill].mul(@market.skills[skill].hours)
 }
 
-// Returns what each branch's skill costs, together with all the skills beyond it.
-fn Auction.branch_costs(self, group: [Branch]) -> List<Fraction> {
-  var costs = group.map(branch => @cost_of_all_hours(branch.skill))
-  for at, branch in reverse group {
-    if branch.parent is some(parent) { costs[parent] = costs[parent].add(costs[at]) }
-  }
-
-  costs
+// A link has been cut, or else the group has grown, or else it's about to. Each of these numbers is
+// never negative, so none can fall forever.
+spec fn Auction.distance(self, newcomer: Int) -> (Int, Int, Int) {
+  (
+    progress.all_surpluses(@ledger, newcomer),
+    unreached(@links, newcomer),
+    if has_tie(@market, @links, @ledger, newcomer) { 0 } else { 1 },
+  )
 }
 
-// Raises the group's prices by as much as it can, up to the share `limit`, and returns the points
-// that the newcomer has left. Each branch's buyer pays for the whole of that branch's rise, out of
-// what it was spending on the skill before it.
-fn Auction.raise(edit self, group: [Branch], unspent: Fraction, limit: Fraction?) -> Fraction {
-  costs = @branch_costs(group)
-  var total = Fraction.zero(), rerouted = Map<(Size, Size), Fraction>()
-  for at, branch in group {
-    if branch.parent is some(parent) {
-      edit cost = rerouted.get_or_insert((branch.buyer, group[parent].skill), Fraction.zero())
-      cost = cost.add(costs[at])
-    } else {
-      total = total.add(costs[at])
-    }
+spec fn Auction.is_ahead_of(self, earlier: Auction, newcomer: Int) -> Bool {
+  ((a, b, c), (x, y, z)) = (@distance(newcomer), earlier.distance(newcomer))
+  a < x or (a == x and (b < y or (b == y and c < z)))
+}
+
+// Adds one link or makes one rise, and returns the points that the newcomer has left.
+fn Auction.step(edit self, newcomer: Size, unspent: Fraction) -> Fraction {
+  proved require @is_bidding(newcomer, unspent) and unspent.above() > 0
+  claim @is_bidding(newcomer, result)
+  claim result.above() == 0 or @is_ahead_of(old self, newcomer)
+
+  proof unspent.has_sign_of(books.unspent(@market, @ledger, newcomer), @point())
+  group = @links.group_of(newcomer)
+  proof bidding.group_costs_something(@market, @links, @ledger, newcomer, group)
+  nearest = @nearest_alternative(group)
+  if nearest is some(found) and found.times.compare(found.over) == 0 {
+    prove ties_at(@market, @links, @ledger, found.charity, found.bought, found.skill, 1, 1)
+    @links.add(found.charity, found.skill, Fraction.zero())
+    proof bidding.new_link_keeps_books(
+      @market,
+      old @links,
+      @links,
+      @ledger,
+      newcomer,
+      group,
+      found.charity,
+      found.bought,
+      found.skill,
+    )
+    return unspent
   }
 
-  var rise = unspent.div(total)
-  if limit is some(most) { rise = fraction.least(rise, most) }
-  for (charity, skill), cost in rerouted {
-    rise = fraction.least(rise, @links.points(charity, skill).div(cost))
-  }
-
-  factor = rise.add(Fraction.whole(fraction.one()))
-  for at, branch in group {
-    @prices[branch.skill] = @prices[branch.skill].mul(factor)
-    @links.spend_more(branch.buyer, branch.skill, costs[at].mul(rise))
-  }
-
-  for (charity, skill), cost in rerouted { @links.spend_less(charity, skill, cost.mul(rise)) }
-
-  unspent.sub(total.mul(rise))
+  @raise(newcomer, group, unspent, nearest)
 }
 
 fn Auction.admit(edit self, newcomer: Size) {
+  proved require @is_cleared_for(newcomer) and newcomer < @market.charities.size
+  claim @is_cleared_for(newcomer + 1)
+
   var unspent = @open_bidding(newcomer)
   while not unspent.is_zero() {
-    group = @links.group_of(newcomer)
-    nearest = @nearest_alternative(group)
-    limit = nearest.map(found => found.rise())
-    if nearest is some(found) and limit == Fraction.zero() {
-      @links.add(found.charity, found.skill, Fraction.zero())
-    } else {
-      unspent = @raise(group, unspent, limit)
-    }
+    invariant @is_bidding(newcomer, unspent)
+    decreases (
+      min(unspent.above(), 1),
+      @distance(newcomer).0,
+      @distance(newcomer).1,
+      @distance(newcomer).2,
+    )
+
+    unspent = @step(newcomer, unspent)
   }
+
+  proof unspent.has_sign_of(books.unspent(@market, @ledger, newcomer), @point())
 }
 
 fn run(market: Market) -> Outcome {
+  claim clearing.clears(market, result)
+
   var auction = Auction {
     market,
     prices: List.filled(market.skills.size, Fraction.zero()),
@@ -137,7 +153,13 @@ fn run(market: Market) -> Outcome {
     ledger: proof_only(books.empty_ledger(market)),
   }
 
-  for charity in 0..market.charities.size { auction.admit(charity) }
+  proof books.starts_cleared(market, auction.links)
+  for charity in 0..market.charities.size {
+    invariant auction.is_cleared_for(charity)
+
+    auction.admit(charity)
+  }
+
   auction.outcome()
 }
 
