@@ -163,8 +163,11 @@ fn run(market: Market) -> Outcome {
   auction.outcome()
 }
 
-// The auction's steps aren't proved, so every outcome is checked.
+// The check is proved never to fail. It's cheap, and stays as a second line of defense.
 pub fn clear(market: Market) -> Outcome {
+  // Every market gets prices. The recursion is the library's, which halves a long number.
+  claim terminates
+  claim never panics except ["deep recursion"]
   claim clearing.clears(market, result)
 
   outcome = run(market)

@@ -97,6 +97,7 @@ pub fn Fraction.add(self, other: Fraction) -> Fraction {
 }
 
 pub fn Fraction.sub(self, other: Fraction) -> Fraction {
+  proved require not @is_less(other)
   claim result.is_difference(self, other)
 
   difference = @numerator.mul(other.denominator).checked_sub(other.numerator.mul(@denominator))

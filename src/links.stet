@@ -66,18 +66,21 @@ pub spec fn Links.are_buyers(self, charities: [Size], skill: Int) -> Bool {
 }
 
 pub fn Links.buyers(self, skill: Size) -> List<Size> {
+  proved require skill < @skills()
   claim @are_buyers(result, skill)
 
   @buyers[skill].keys()
 }
 
 pub fn Links.points(self, charity: Size, skill: Size) -> read Fraction {
+  proved require @has(charity, skill)
   claim @amount(charity, skill) == result
 
   @spending[charity].get(skill) else panic("the charity is linked to the skill")
 }
 
 pub fn Links.add(edit self, charity: Size, skill: Size, take points: Fraction) {
+  proved require charity < @charities() and skill < @skills()
   claim @differs_only_at(old self, charity, skill) and @amount(charity, skill) == old points
 
   @spending[charity][skill] = points
@@ -85,6 +88,7 @@ pub fn Links.add(edit self, charity: Size, skill: Size, take points: Fraction) {
 }
 
 pub fn Links.spend_more(edit self, charity: Size, skill: Size, points: Fraction) {
+  proved require @has(charity, skill)
   claim @differs_only_at(old self, charity, skill)
   claim (old self).amount(charity, skill) is some(was)
     and @amount(charity, skill) is some(now)
@@ -95,6 +99,7 @@ pub fn Links.spend_more(edit self, charity: Size, skill: Size, points: Fraction)
 
 // Cuts the link if that leaves nothing on it.
 pub fn Links.spend_less(edit self, charity: Size, skill: Size, points: Fraction) {
+  proved require @amount(charity, skill) is some(held) and not held.is_less(points)
   claim @differs_only_at(old self, charity, skill)
   claim (old self).amount(charity, skill) is some(was)
     and if @amount(charity, skill) is some(now) {

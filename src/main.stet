@@ -32,6 +32,9 @@ fn Failure.report(self, message: Str) -> u8 {
 fn read_input(file: cli.FileOrDash?) -> List<u8> { io.reader_or_stdin(file?.path()).read_all() }
 
 fn report_for(text: Str) -> Text uses nothing {
+  // Every valid sheet gets a report. The recursion is the library's, which halves a long number.
+  claim terminates
+  claim never panics except ["deep recursion"]
   claim succeeds == (sheet.read_rows(text) returns rows and sheet.is_valid(rows))
 
   market = sheet.read_market(text)

@@ -149,6 +149,8 @@ fn rounded_decimal(number: Fraction) -> Text {
     if units.decimal().size >= significant_digits { return with_point(units.magnitude, places) }
     proof mul_monotonic(1, number.above(), power(10, places))
     proof mul_monotonic(units.value(), 99, number.below())
+    proof more_digits_are_more_bits(places - 2, number.below())
+    prove places <= number.denominator.bit_length() + 2
     places += 1
   }
 }

@@ -3,6 +3,7 @@ import printf
 import unicode
 import ./clearing { Outcome }
 import ./fraction { Fraction }
+import ./lemmas
 import ./market { Market }
 import ./numerals { show }
 import ./reasons { Reason }
@@ -57,6 +58,7 @@ fn charity_lines(market: Market, outcome: Outcome, charity: Size) -> List<Text> 
 
   buyer = market.charities[charity]
   bought = reasons.first_received(market, outcome, charity)
+  proof lemmas.nothing_is_received_free(market, outcome, charity, bought)
   best = show(reasons.usefulness_per_point(market, outcome, charity, bought))
   heading =
     "{buyer.name} spends {with_unit(buyer.budget, "point")}, at {best} usefulness per point."

@@ -128,12 +128,15 @@ fn Row.name(self, column: Size, kind: Str, edit taken: Set<Text>) -> Text {
 }
 
 fn Row.number(self, column: Size, what: Str) -> Fraction {
+  proved require column < @cells.size
+
   cell = @cells[column]
   numerals.parse(cell)
     else fail @mistake("{what} must be a number such as 0, 12, 7.5 or 25/3, not \"{cell}\"")
 }
 
 fn Row.amount(self, column: Size, what: Str) -> Amount {
+  proved require column < @cells.size
   claim succeeds == is_amount(@cell(column))
   claim if succeeds { means(@cell(column), result) }
 
@@ -204,6 +207,10 @@ fn read_charity(row: Row, skills: [Skill], edit names: Set<Text>) -> Charity {
     prove means(row.for_skill(skill), ratings[skill])
     prove numerator.value() * ratings[skill].below()
       == ratings[skill].above() * rating_denominator.value()
+  }
+
+  proof if ratings.find_where(rating => rating.above() > 0) is some(wanted) {
+    ratings[wanted].has_sign_of(numerators[wanted].value(), rating_denominator.value())
   }
 
   Charity { name, budget, ratings: numerators, rating_denominator }

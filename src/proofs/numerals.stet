@@ -69,6 +69,14 @@ proof fn three_digits(number: Int) {
   unfold decimal(number) 3
 }
 
+proof fn more_digits_are_more_bits(places: Int, number: Int) {
+  require places >= 0, power(10, places) <= number
+  claim places <= big.bit_size(number)
+  decreases places
+
+  if places > 0 { more_digits_are_more_bits(places - 1, number / 2) }
+}
+
 proof fn ends_if_written(text: [u8], number: Fraction) {
   require is_exact_decimal(text, number)
   claim decimals_end(number)
