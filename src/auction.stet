@@ -10,29 +10,30 @@
 // - a charity has moved all its spending off a link, which is cut, so that the group shrinks, or
 // - a skill outside becomes as good for a member, which links to it, so that the group grows.
 //
-// It ends because between two rises the group only grows, and because one set of links suits just
-// one range of the newcomer's spending, which only goes up.
+// The proof follows a ledger, which has the same prices and points as whole numbers. In proofs/,
+// books.stet says what stays true of it, bidding.stet shows that each step keeps that, and
+// progress.stet says why only so many links can be cut. Between two cuts the group only grows.
 import big { Nat }
-import ./bidding {
-  free_usefulness, has_tie, is_cut_if_emptied, is_fair_rate, is_free, is_ready, is_rise, opened,
-  stay_best, takes_free_skills, ties_at, unreached,
-}
-import ./books {
-  hours, is_as_good, is_bidding, is_cleared, is_fair, is_paid_for, stays_as_good, unit,
-}
 import ./clearing { Outcome, rating }
-import ./forest { contains, is_attached, is_within }
 import ./fraction { Fraction }
-import ./ledger {
-  Ledger, branch_cost, branches_cost_something, cost_beyond, gain, growth, is_raised, loss,
-  new_points, no_child_comes_first,
-}
 import ./lemmas
 import ./links { Branch, Links }
 import ./market { Market }
-import ./progress
+import ./proofs/bidding {
+  free_usefulness, has_tie, is_cut_if_emptied, is_fair_rate, is_free, is_ready, is_rise, opened,
+  stay_best, takes_free_skills, ties_at, unreached,
+}
+import ./proofs/books {
+  hours, is_as_good, is_bidding, is_cleared, is_fair, is_paid_for, stays_as_good, unit,
+}
+import ./proofs/forest { contains, is_attached, is_within }
+import ./proofs/ledger {
+  Ledger, branch_cost, branches_cost_something, cost_beyond, gain, growth, is_raised, loss,
+  new_points, no_child_comes_first,
+}
+import ./proofs/progress
 
-part auction/opening, auction/alternatives, auction/rising, auction/outcome
+part auction/opening, auction/alternatives, auction/rising, auction/outcome, proofs/auction
 
 type Auction {
   market: read Market,
@@ -78,8 +79,8 @@ fn Auction.cost_of_all_hours(self, skill: Size) -> Fraction {
   @prices[skill].mul(@market.skills[skill].hours)
 }
 
-// A link has been cut, or else the group has grown, or else it's about to. Each of these numbers is
-// never negative, so none can fall forever.
+// Each step lowers one of these and raises none before it: it cuts a link, or adds a skill to the
+// group, or rises to the tie at which it will. None is ever negative, so the steps come to an end.
 spec fn Auction.distance(self, newcomer: Int) -> (Int, Int, Int) {
   (
     progress.all_surpluses(@ledger, newcomer),

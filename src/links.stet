@@ -1,7 +1,7 @@
 // Who spends how many points on what, during an auction.
-import ./forest { contains, covers, covers_buyers, is_forest, is_group, is_tree }
 import ./fraction { Fraction }
 import ./market { Market }
+import ./proofs/forest { contains, covers, covers_buyers, is_forest, is_group, is_tree }
 
 pub type Links {
   spending: List<Map<Size, Fraction>>,  // for each charity, its points by skill

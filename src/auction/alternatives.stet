@@ -106,64 +106,6 @@ fn Auction.alternative(self, buyers: [Size], bought: Size, skill: Size) -> Alter
   Alternative { charity, bought: proof_only(bought), skill, times, over }
 }
 
-proof fn Auction.keenest_turns_first(
-  self,
-  buyers: [Size],
-  charity: Size,
-  bought: Size,
-  skill: Size,
-  times: Int,
-  over: Int,
-) {
-  require @is_sound(),
-    bought < @prices.size,
-    skill < @prices.size,
-    @links.are_buyers(buyers, bought)
-  require is_keenest(@market, buyers, bought, skill, charity)
-  require times
-    == @prices[skill].above() * @prices[bought].below() * rating(@market, charity, bought)
-  require over == @prices[skill].below() * @prices[bought].above() * rating(@market, charity, skill)
-  claim 0 < over <= times and ties_at(@market, @links, @ledger, charity, bought, skill, times, over)
-  claim every c in 0..@links.charities() {
-    if @links.has(c, bought) {
-      stays_as_good(@market, @ledger, c, bought, skill, times, over)
-    }
-  }
-
-  (paid, price) = (@ledger.price(bought), @ledger.price(skill))
-  (u, v) = (rating(@market, charity, bought), rating(@market, charity, skill))
-  prove is_fair(@market, @links, @ledger, charity, bought)
-    and is_as_good(@market, @ledger, charity, bought, skill)
-  @prices[bought].has_sign_of(paid, @ledger.scale)
-  @prices[skill].has_sign_of(price, @ledger.scale)
-  in_proportion(@prices[bought], paid, @prices[skill], price, @ledger.scale)
-  prove over > 0 and times >= 0
-  prove v * paid * times == u * price * over
-  lemmas.ratios_are_ordered(times, over, u * price, v * paid, 1, 1)
-  prove every c in 0..@links.charities() {
-    if @links.has(c, bought) {
-      stays_as_good(@market, @ledger, c, bought, skill, times, over)
-    }
-  } by {
-    prove buyers.has(Size(c)) and rating(@market, c, skill) * u <= v * rating(@market, c, bought)
-    lemmas.ratios_are_ordered(
-      price * over,
-      paid * times,
-      v,
-      u,
-      rating(@market, c, skill),
-      rating(@market, c, bought),
-    )
-  }
-}
-
-proof fn in_proportion(a: Fraction, x: Int, b: Fraction, y: Int, scale: Int) {
-  require a.is_ratio(x, scale), b.is_ratio(y, scale)
-  claim x * (b.above() * a.below()) == y * (b.below() * a.above())
-
-  prove (x * (b.above() * a.below())) * scale == (y * (b.below() * a.above())) * scale
-}
-
 spec fn Auction.leads_out(self, group: [Branch], nearest: Alternative?) -> Bool {
   found = nearest else return true
   @is_alternative(found) and contains(group, found.bought) and not contains(group, found.skill)
@@ -239,84 +181,4 @@ fn Auction.nearest_alternative(self, group: [Branch]) -> Alternative? {
   }
 
   nearest
-}
-
-proof fn Auction.unwanted_sets_no_limit(self, limit: Alternative?, bought: Int, other: Int) {
-  require @is_sound(), 0 <= other < @prices.size, @stays_until(none, bought, other)
-  claim @stays_until(limit, bought, other)
-
-  prove is_paid_for(@market, @ledger, other)
-}
-
-proof fn Auction.nearer_limit_holds(
-  self,
-  far: Alternative,
-  near: Alternative,
-  bought: Int,
-  other: Int,
-) {
-  spec (times, over) = (near.times.value(), near.over.value())
-
-  require @is_sound(), 0 <= bought < @prices.size, @stays_until(far, bought, other)
-  require far.over.value() > 0, times * far.over.value() <= far.times.value() * over
-
-  claim @stays_until(near, bought, other)
-
-  prove is_paid_for(@market, @ledger, bought)
-  prove every c in 0..@links.charities() {
-    if @links.has(c, bought) {
-      stays_as_good(@market, @ledger, c, bought, other, times, over)
-    }
-  } by {
-    prove stays_as_good(@market, @ledger, c, bought, other, far.times.value(), far.over.value())
-    lemmas.ratios_are_ordered(
-      rating(@market, c, bought) * @ledger.price(other),
-      rating(@market, c, other) * @ledger.price(bought),
-      far.times.value(),
-      far.over.value(),
-      times,
-      over,
-    )
-  }
-}
-
-// A rise by the share `above / below` that doesn't pass the nearest alternative is safe.
-proof fn Auction.rise_is_safe(
-  self,
-  group: [Branch],
-  nearest: Alternative?,
-  above: Int,
-  below: Int,
-) {
-  require @is_sound(), @is_nearest(group, nearest, group.size), below > 0
-  require if nearest is some(found) {
-    (below + above) * found.over.value() <= found.times.value() * below
-  }
-
-  claim stay_best(@market, @links, @ledger, group, below + above, below)
-
-  prove every c in 0..@links.charities() {
-    every s in 0..@links.skills() {
-      every t in 0..@links.skills() {
-        if @links.has(c, s) and contains(group, s) and not contains(group, t) {
-          stays_as_good(@market, @ledger, c, s, t, below + above, below)
-        }
-      }
-    }
-  } by {
-    prove @stays_until(nearest, s, t)
-      and is_paid_for(@market, @ledger, s)
-      and is_paid_for(@market, @ledger, t)
-    if nearest is some(found) {
-      prove stays_as_good(@market, @ledger, c, s, t, found.times.value(), found.over.value())
-      lemmas.ratios_are_ordered(
-        rating(@market, c, s) * @ledger.price(t),
-        rating(@market, c, t) * @ledger.price(s),
-        found.times.value(),
-        found.over.value(),
-        below + above,
-        below,
-      )
-    }
-  }
 }

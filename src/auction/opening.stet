@@ -105,54 +105,6 @@ fn Auction.best_buy(self, newcomer: Size) -> Buy? {
   best
 }
 
-proof fn Auction.compare_buys(self, newcomer: Int, best: Buy?, buy: Buy) {
-  spec (price, rated) = (@ledger.price(buy.skill), rating(@market, newcomer, buy.skill))
-
-  require @is_sound(),
-    buy.skill < @prices.size,
-    is_best_buy(@market, @ledger, newcomer, buy.skill, best)
-  require price > 0, rated > 0, buy.points_per_use.is_ratio(price, @ledger.scale * rated)
-
-  claim if best is some(other) and not buy.points_per_use.is_less(other.points_per_use) {
-    is_best_buy(@market, @ledger, newcomer, buy.skill + 1, best)
-  } else {
-    is_best_buy(@market, @ledger, newcomer, buy.skill + 1, buy)
-  }
-
-  if best is some(other) {
-    (other_price, other_rated) =
-      (@ledger.price(other.skill), rating(@market, newcomer, other.skill))
-    fraction.compares(
-      buy.points_per_use,
-      price,
-      @ledger.scale * rated,
-      other.points_per_use,
-      other_price,
-      @ledger.scale * other_rated,
-    )
-    prove buy.points_per_use.is_less(other.points_per_use)
-      == (other_rated * price < rated * other_price)
-    prove every s in 0..buy.skill {
-      if buy.points_per_use.is_less(other.points_per_use) and @ledger.price(s) != 0 {
-        is_as_good(@market, @ledger, newcomer, buy.skill, s)
-      }
-    } by {
-      prove is_paid_for(@market, @ledger, s)
-        and is_as_good(@market, @ledger, newcomer, other.skill, s)
-      lemmas.ratios_are_ordered(
-        rated,
-        price,
-        other_rated,
-        other_price,
-        rating(@market, newcomer, s),
-        @ledger.price(s),
-      )
-    }
-  } else {
-    prove every s in 0..buy.skill { is_paid_for(@market, @ledger, s) }
-  }
-}
-
 // Sells the newcomer all of each free skill, at `rate` points for each unit of usefulness.
 fn Auction.take_free_skills(edit self, newcomer: Size, free: [Bool], rate: Fraction) {
   spec now = opened(old @market, old @ledger, newcomer, rate.above(), rate.below())
@@ -230,19 +182,6 @@ fn Auction.take_free_skills(edit self, newcomer: Size, free: [Bool], rate: Fract
   @ledger = proof_only(now)
 }
 
-proof fn finer_units(
-  links: Links,
-  charity: Int,
-  skill: Int,
-  paid: Int,
-  scale: Int,
-  unit: Int,
-  finer: Int,
-) {
-  require holds(links, charity, skill, paid, scale * unit), finer > 0
-  claim holds(links, charity, skill, finer * paid, (scale * finer) * unit)
-}
-
 // Gives the newcomer its first links, and returns the points that it has left. Skills that nobody
 // wanted before are free, so it starts with those, at prices in proportion to its ratings.
 fn Auction.open_bidding(edit self, newcomer: Size) -> Fraction {
@@ -300,65 +239,4 @@ fn Auction.open_bidding(edit self, newcomer: Size) -> Fraction {
     @ledger.scale * unit(@market),
   )
   left
-}
-
-proof fn Auction.nothing_is_free(self, newcomer: Int, best: Buy?) {
-  require @is_sound(), 0 <= newcomer < @market.charities.size
-  require is_best_buy(@market, @ledger, newcomer, @prices.size, best),
-    free_usefulness(@market, @ledger, newcomer, @prices.size) == 0
-  claim best is some(buy) and books.is_best(@market, @ledger, newcomer, buy.skill)
-
-  if @market.charities[newcomer].ratings.find_where(each => each.value() > 0) is some(wanted) {
-    prove rating(@market, newcomer, wanted) > 0 and not is_free(@market, @ledger, newcomer, wanted)
-  }
-}
-
-proof fn Auction.rate_is_fair(
-  self,
-  newcomer: Int,
-  best: Buy?,
-  affordable: Fraction,
-  rate: Fraction,
-) {
-  require @is_sound(),
-    is_best_buy(@market, @ledger, newcomer, @prices.size, best),
-    affordable.above() > 0
-  require if best is some(buy) {
-    (rate == affordable or rate == buy.points_per_use) and not buy.points_per_use.is_less(rate)
-  } else {
-    rate == affordable
-  }
-
-  claim is_fair_rate(@market, @ledger, newcomer, rate.above(), rate.below())
-
-  prove every s in 0..@prices.size { is_paid_for(@market, @ledger, s) }
-
-  if best is some(buy) {
-    (price, rated) = (@ledger.price(buy.skill), rating(@market, newcomer, buy.skill))
-    buy.points_per_use.has_sign_of(price, @ledger.scale * rated)
-    fraction.compares(
-      buy.points_per_use,
-      price,
-      @ledger.scale * rated,
-      rate,
-      rate.above(),
-      rate.below(),
-    )
-    prove every s in 0..@prices.size {
-      if @ledger.price(s) != 0 {
-        (rate.above() * @ledger.scale) * rating(@market, newcomer, s)
-          <= rate.below() * @ledger.price(s)
-      }
-    } by {
-      prove is_as_good(@market, @ledger, newcomer, buy.skill, s)
-      lemmas.ratios_are_ordered(
-        rate.below(),
-        rate.above() * @ledger.scale,
-        rated,
-        price,
-        rating(@market, newcomer, s),
-        @ledger.price(s),
-      )
-    }
-  }
 }

@@ -579,42 +579,3 @@ fn Auction.raise(
 
   rest
 }
-
-proof fn Auction.limit_is_a_tie(
-  self,
-  after: Auction,
-  newcomer: Int,
-  group: [Branch],
-  found: Alternative,
-  above: Int,
-  below: Int,
-) {
-  spec (times, over) = (found.times.value(), found.over.value())
-
-  require @can_rise(newcomer, group),
-    @is_nearest(group, found, group.size),
-    is_raised(@ledger, after.ledger, group, above, below)
-  require is_within(@links, after.links), is_within(after.links, @links)
-  require above > 0, below > 0, (below + above) * over == times * below
-
-  claim not has_tie(@market, @links, @ledger, newcomer)
-    and has_tie(@market, after.links, after.ledger, newcomer)
-  claim unreached(after.links, newcomer) == unreached(@links, newcomer)
-
-  @rise_is_safe(group, found, above, below)
-  bidding.room_to_rise_means_no_tie(@market, @links, @ledger, newcomer, group, below + above, below)
-  (charity, bought) = (found.charity, found.bought)
-  prove is_fair(@market, @links, @ledger, charity, bought)
-  lemmas.ratios_are_equal(
-    rating(@market, charity, bought) * @ledger.price(found.skill),
-    rating(@market, charity, found.skill) * @ledger.price(bought),
-    times,
-    over,
-    below + above,
-    below,
-  )
-  bidding.full_rise_makes_a_tie(
-    @market, @links, @ledger, after.links, after.ledger, newcomer, group, above, below, charity,
-    bought, found.skill,
-  )
-}

@@ -1,14 +1,14 @@
 // What stays true of an auction's ledger, and why that clears the market. All of this is for
 // proofs.
-import ./clearing {
+import ../clearing {
   Outcome, clears, given_out, is_settled, is_wanted, price, rating, received, spent,
 }
 import ./forest { is_forest, leads_away }
-import ./fraction { Fraction }
+import ../fraction { Fraction }
 import ./ledger { Ledger }
-import ./lemmas
-import ./links { Links }
-import ./market { Market }
+import ../lemmas
+import ../links { Links }
+import ../market { Market }
 
 spec fn amounts(market: Market) -> [Fraction] {
   range_list(0, market.skills.size + market.charities.size).map(at => amount(market, at))

@@ -4,7 +4,7 @@ import ./books {
   all_links_are_used, budget, hours, is_as_good, is_best, is_bidding, is_cleared, is_fair,
   is_paid_for, is_sound, stays_as_good, unspent,
 }
-import ./clearing { rating }
+import ../clearing { rating }
 import ./forest {
   Side, contains, is_attached, is_bridge, is_closed, is_forest, is_group, is_on_no_cycle, is_within,
   leads_away, reaches,
@@ -13,9 +13,9 @@ import ./ledger {
   Ledger, all_cost_something, gain, growth, is_raised, is_rerouted_by, loss, new_points,
   outlay_after_rise, rise_takes_new_points, takings_after_rise, who_gains_and_loses,
 }
-import ./lemmas
-import ./links { Branch, Links }
-import ./market { Market }
+import ../lemmas
+import ../links { Branch, Links }
+import ../market { Market }
 import ./progress { all_surpluses }
 
 // ## Opening the bidding

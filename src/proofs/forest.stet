@@ -3,7 +3,7 @@
 //
 // It speaks of cuts in place of paths: links form no cycle just when each is the only one between
 // some two sides.
-import ./links { Branch, Links }
+import ../links { Branch, Links }
 
 // Some of the charities and skills. The others are on the other side.
 pub spec data Side { charities: List<Bool>, skills: List<Bool> }

@@ -1,0 +1,301 @@
+// Lemmas that tie the auction's fractions to its ledger.
+part of auction
+
+proof fn Auction.compare_buys(self, newcomer: Int, best: Buy?, buy: Buy) {
+  spec (price, rated) = (@ledger.price(buy.skill), rating(@market, newcomer, buy.skill))
+
+  require @is_sound(),
+    buy.skill < @prices.size,
+    is_best_buy(@market, @ledger, newcomer, buy.skill, best)
+  require price > 0, rated > 0, buy.points_per_use.is_ratio(price, @ledger.scale * rated)
+
+  claim if best is some(other) and not buy.points_per_use.is_less(other.points_per_use) {
+    is_best_buy(@market, @ledger, newcomer, buy.skill + 1, best)
+  } else {
+    is_best_buy(@market, @ledger, newcomer, buy.skill + 1, buy)
+  }
+
+  if best is some(other) {
+    (other_price, other_rated) =
+      (@ledger.price(other.skill), rating(@market, newcomer, other.skill))
+    fraction.compares(
+      buy.points_per_use,
+      price,
+      @ledger.scale * rated,
+      other.points_per_use,
+      other_price,
+      @ledger.scale * other_rated,
+    )
+    prove buy.points_per_use.is_less(other.points_per_use)
+      == (other_rated * price < rated * other_price)
+    prove every s in 0..buy.skill {
+      if buy.points_per_use.is_less(other.points_per_use) and @ledger.price(s) != 0 {
+        is_as_good(@market, @ledger, newcomer, buy.skill, s)
+      }
+    } by {
+      prove is_paid_for(@market, @ledger, s)
+        and is_as_good(@market, @ledger, newcomer, other.skill, s)
+      lemmas.ratios_are_ordered(
+        rated,
+        price,
+        other_rated,
+        other_price,
+        rating(@market, newcomer, s),
+        @ledger.price(s),
+      )
+    }
+  } else {
+    prove every s in 0..buy.skill { is_paid_for(@market, @ledger, s) }
+  }
+}
+
+proof fn finer_units(
+  links: Links,
+  charity: Int,
+  skill: Int,
+  paid: Int,
+  scale: Int,
+  unit: Int,
+  finer: Int,
+) {
+  require holds(links, charity, skill, paid, scale * unit), finer > 0
+  claim holds(links, charity, skill, finer * paid, (scale * finer) * unit)
+}
+
+proof fn Auction.nothing_is_free(self, newcomer: Int, best: Buy?) {
+  require @is_sound(), 0 <= newcomer < @market.charities.size
+  require is_best_buy(@market, @ledger, newcomer, @prices.size, best),
+    free_usefulness(@market, @ledger, newcomer, @prices.size) == 0
+  claim best is some(buy) and books.is_best(@market, @ledger, newcomer, buy.skill)
+
+  if @market.charities[newcomer].ratings.find_where(each => each.value() > 0) is some(wanted) {
+    prove rating(@market, newcomer, wanted) > 0 and not is_free(@market, @ledger, newcomer, wanted)
+  }
+}
+
+proof fn Auction.rate_is_fair(
+  self,
+  newcomer: Int,
+  best: Buy?,
+  affordable: Fraction,
+  rate: Fraction,
+) {
+  require @is_sound(),
+    is_best_buy(@market, @ledger, newcomer, @prices.size, best),
+    affordable.above() > 0
+  require if best is some(buy) {
+    (rate == affordable or rate == buy.points_per_use) and not buy.points_per_use.is_less(rate)
+  } else {
+    rate == affordable
+  }
+
+  claim is_fair_rate(@market, @ledger, newcomer, rate.above(), rate.below())
+
+  prove every s in 0..@prices.size { is_paid_for(@market, @ledger, s) }
+
+  if best is some(buy) {
+    (price, rated) = (@ledger.price(buy.skill), rating(@market, newcomer, buy.skill))
+    buy.points_per_use.has_sign_of(price, @ledger.scale * rated)
+    fraction.compares(
+      buy.points_per_use,
+      price,
+      @ledger.scale * rated,
+      rate,
+      rate.above(),
+      rate.below(),
+    )
+    prove every s in 0..@prices.size {
+      if @ledger.price(s) != 0 {
+        (rate.above() * @ledger.scale) * rating(@market, newcomer, s)
+          <= rate.below() * @ledger.price(s)
+      }
+    } by {
+      prove is_as_good(@market, @ledger, newcomer, buy.skill, s)
+      lemmas.ratios_are_ordered(
+        rate.below(),
+        rate.above() * @ledger.scale,
+        rated,
+        price,
+        rating(@market, newcomer, s),
+        @ledger.price(s),
+      )
+    }
+  }
+}
+
+proof fn Auction.keenest_turns_first(
+  self,
+  buyers: [Size],
+  charity: Size,
+  bought: Size,
+  skill: Size,
+  times: Int,
+  over: Int,
+) {
+  require @is_sound(),
+    bought < @prices.size,
+    skill < @prices.size,
+    @links.are_buyers(buyers, bought)
+  require is_keenest(@market, buyers, bought, skill, charity)
+  require times
+    == @prices[skill].above() * @prices[bought].below() * rating(@market, charity, bought)
+  require over == @prices[skill].below() * @prices[bought].above() * rating(@market, charity, skill)
+  claim 0 < over <= times and ties_at(@market, @links, @ledger, charity, bought, skill, times, over)
+  claim every c in 0..@links.charities() {
+    if @links.has(c, bought) {
+      stays_as_good(@market, @ledger, c, bought, skill, times, over)
+    }
+  }
+
+  (paid, price) = (@ledger.price(bought), @ledger.price(skill))
+  (u, v) = (rating(@market, charity, bought), rating(@market, charity, skill))
+  prove is_fair(@market, @links, @ledger, charity, bought)
+    and is_as_good(@market, @ledger, charity, bought, skill)
+  @prices[bought].has_sign_of(paid, @ledger.scale)
+  @prices[skill].has_sign_of(price, @ledger.scale)
+  in_proportion(@prices[bought], paid, @prices[skill], price, @ledger.scale)
+  prove over > 0 and times >= 0
+  prove v * paid * times == u * price * over
+  lemmas.ratios_are_ordered(times, over, u * price, v * paid, 1, 1)
+  prove every c in 0..@links.charities() {
+    if @links.has(c, bought) {
+      stays_as_good(@market, @ledger, c, bought, skill, times, over)
+    }
+  } by {
+    prove buyers.has(Size(c)) and rating(@market, c, skill) * u <= v * rating(@market, c, bought)
+    lemmas.ratios_are_ordered(
+      price * over,
+      paid * times,
+      v,
+      u,
+      rating(@market, c, skill),
+      rating(@market, c, bought),
+    )
+  }
+}
+
+proof fn in_proportion(a: Fraction, x: Int, b: Fraction, y: Int, scale: Int) {
+  require a.is_ratio(x, scale), b.is_ratio(y, scale)
+  claim x * (b.above() * a.below()) == y * (b.below() * a.above())
+
+  prove (x * (b.above() * a.below())) * scale == (y * (b.below() * a.above())) * scale
+}
+
+proof fn Auction.unwanted_sets_no_limit(self, limit: Alternative?, bought: Int, other: Int) {
+  require @is_sound(), 0 <= other < @prices.size, @stays_until(none, bought, other)
+  claim @stays_until(limit, bought, other)
+
+  prove is_paid_for(@market, @ledger, other)
+}
+
+proof fn Auction.nearer_limit_holds(
+  self,
+  far: Alternative,
+  near: Alternative,
+  bought: Int,
+  other: Int,
+) {
+  spec (times, over) = (near.times.value(), near.over.value())
+
+  require @is_sound(), 0 <= bought < @prices.size, @stays_until(far, bought, other)
+  require far.over.value() > 0, times * far.over.value() <= far.times.value() * over
+
+  claim @stays_until(near, bought, other)
+
+  prove is_paid_for(@market, @ledger, bought)
+  prove every c in 0..@links.charities() {
+    if @links.has(c, bought) {
+      stays_as_good(@market, @ledger, c, bought, other, times, over)
+    }
+  } by {
+    prove stays_as_good(@market, @ledger, c, bought, other, far.times.value(), far.over.value())
+    lemmas.ratios_are_ordered(
+      rating(@market, c, bought) * @ledger.price(other),
+      rating(@market, c, other) * @ledger.price(bought),
+      far.times.value(),
+      far.over.value(),
+      times,
+      over,
+    )
+  }
+}
+
+// A rise by the share `above / below` that doesn't pass the nearest alternative is safe.
+proof fn Auction.rise_is_safe(
+  self,
+  group: [Branch],
+  nearest: Alternative?,
+  above: Int,
+  below: Int,
+) {
+  require @is_sound(), @is_nearest(group, nearest, group.size), below > 0
+  require if nearest is some(found) {
+    (below + above) * found.over.value() <= found.times.value() * below
+  }
+
+  claim stay_best(@market, @links, @ledger, group, below + above, below)
+
+  prove every c in 0..@links.charities() {
+    every s in 0..@links.skills() {
+      every t in 0..@links.skills() {
+        if @links.has(c, s) and contains(group, s) and not contains(group, t) {
+          stays_as_good(@market, @ledger, c, s, t, below + above, below)
+        }
+      }
+    }
+  } by {
+    prove @stays_until(nearest, s, t)
+      and is_paid_for(@market, @ledger, s)
+      and is_paid_for(@market, @ledger, t)
+    if nearest is some(found) {
+      prove stays_as_good(@market, @ledger, c, s, t, found.times.value(), found.over.value())
+      lemmas.ratios_are_ordered(
+        rating(@market, c, s) * @ledger.price(t),
+        rating(@market, c, t) * @ledger.price(s),
+        found.times.value(),
+        found.over.value(),
+        below + above,
+        below,
+      )
+    }
+  }
+}
+
+proof fn Auction.limit_is_a_tie(
+  self,
+  after: Auction,
+  newcomer: Int,
+  group: [Branch],
+  found: Alternative,
+  above: Int,
+  below: Int,
+) {
+  spec (times, over) = (found.times.value(), found.over.value())
+
+  require @can_rise(newcomer, group),
+    @is_nearest(group, found, group.size),
+    is_raised(@ledger, after.ledger, group, above, below)
+  require is_within(@links, after.links), is_within(after.links, @links)
+  require above > 0, below > 0, (below + above) * over == times * below
+
+  claim not has_tie(@market, @links, @ledger, newcomer)
+    and has_tie(@market, after.links, after.ledger, newcomer)
+  claim unreached(after.links, newcomer) == unreached(@links, newcomer)
+
+  @rise_is_safe(group, found, above, below)
+  bidding.room_to_rise_means_no_tie(@market, @links, @ledger, newcomer, group, below + above, below)
+  (charity, bought) = (found.charity, found.bought)
+  prove is_fair(@market, @links, @ledger, charity, bought)
+  lemmas.ratios_are_equal(
+    rating(@market, charity, bought) * @ledger.price(found.skill),
+    rating(@market, charity, found.skill) * @ledger.price(bought),
+    times,
+    over,
+    below + above,
+    below,
+  )
+  bidding.full_rise_makes_a_tie(
+    @market, @links, @ledger, after.links, after.ledger, newcomer, group, above, below, charity,
+    bought, found.skill,
+  )
+}
