@@ -102,7 +102,6 @@ fn Auction.step(edit self, newcomer: Size, unspent: Fraction) -> Fraction {
 
   proof unspent.has_sign_of(books.unspent(@market, @ledger, newcomer), @point())
   group = @links.group_of(newcomer)
-  proof bidding.group_costs_something(@market, @links, @ledger, newcomer, group)
   nearest = @nearest_alternative(group)
   if nearest is some(found) and found.times.compare(found.over) == 0 {
     prove ties_at(@market, @links, @ledger, found.charity, found.bought, found.skill, 1, 1)
@@ -130,6 +129,7 @@ fn Auction.admit(edit self, newcomer: Size) {
 
   var unspent = @open_bidding(newcomer)
   while not unspent.is_zero() {
+    // The books balance, but for what the newcomer has yet to spend.
     invariant @is_bidding(newcomer, unspent)
     decreases (
       min(unspent.above(), 1),

@@ -41,6 +41,7 @@ fn guess_steps(leading_x: Leading, leading_y: Leading) -> Steps {
 
   var x = leading_x, y = leading_y, steps = Steps { a: 1, b: 0, c: 0, d: 1 }
   while y >= 1 << 32 and x % y >= 1 << 32 {
+    // The steps can be undone in whole numbers, so even a wrong guess keeps the gcd.
     invariant (steps.a * steps.d - steps.b * steps.c).abs() == 1
 
     quotient = Weight.of(x / y) else break
@@ -62,6 +63,8 @@ fn combine(a: Weight, x: [u64], b: Weight, y: [u64]) -> Nat? {
   limbs.reserve(x.size)
   for at, limb in x {
     invariant limbs.size == at and -(1 << 33) <= carry <= 1 << 33
+
+    // The limbs so far and the carry are the answer for the low parts of `x` and `y`.
     invariant limbs_value(limbs) + place_value(2 * at) * carry
       == a * limbs_value(x[..at]) + b * limbs_value(y[..min(at, y.size)])
 
@@ -72,10 +75,7 @@ fn combine(a: Weight, x: [u64], b: Weight, y: [u64]) -> Nat? {
   }
 
   if carry != 0 { return none }
-  spec value = limbs_value(limbs)
   while limbs.last() == 0 {
-    invariant limbs_value(limbs) == value
-
     proof big.prefix_value_step(limbs, limbs.size - 1)
     _ = limbs.pop()
   }

@@ -48,7 +48,6 @@ fn divide_exactly(number: Nat, factor: Nat) -> Nat {
   proved require divides(factor.value(), number.value())
   claim factor.value() > 0 and result.value() * factor.value() == number.value()
 
-  proof { unfold divides(factor.value(), number.value()) }
   (number.div_rem(factor) else panic("a factor isn't 0")).quotient
 }
 
@@ -68,7 +67,6 @@ pub fn Fraction.new(numerator: Nat, denominator: Nat) -> Fraction {
 pub fn Fraction.whole(take number: Nat) -> Fraction {
   claim result.above() == old number.value() and result.below() == 1
 
-  proof divisors.coprime_to_one(number.value())
   Fraction { numerator: number, denominator: one() }
 }
 

@@ -128,7 +128,6 @@ fn Links.branch_out(self, edit group: List<Branch>, at: Size, buyer: Size, root:
   bought = group[at].skill
   spending = @spending[buyer]
   for skill, _ in spending {
-    invariant is_tree(self, root, group) and is_extended(old group, group, at, buyer)
     invariant every added in (old group).size..group.size { not _rest.has(group[added].skill) }
     invariant every done, _ in spending { _rest.has(done) or contains(group, done) }
 
@@ -155,7 +154,6 @@ fn Links.first_branches(self, charity: Size) -> List<Branch> {
   var group = List<Branch>()
   spending = @spending[charity]
   for skill, _ in spending {
-    invariant is_tree(self, charity, group)
     invariant every branch in group {
       branch.parent is none and branch.buyer == charity and not _rest.has(branch.skill)
     }
@@ -163,7 +161,6 @@ fn Links.first_branches(self, charity: Size) -> List<Branch> {
     invariant every done, _ in spending { _rest.has(done) or contains(group, done) }
 
     branch = Branch { skill, buyer: charity, parent: none }
-    proof forest.tree_grows(self, charity, group, branch)
     group.push(branch)
   }
 
@@ -189,14 +186,10 @@ pub fn Links.group_of(self, charity: Size) -> List<Branch> {
   var at: Size = 0
   while at < group.size {
     invariant @is_searched(charity, group, at)
-    invariant every branch in group {
-      if branch.parent is some(parent) { parent < at }
-    }
 
     decreases @skills() - at
 
     proof forest.tree_is_bounded(self, charity, group)
-    prove forest.is_attached(self, charity, group, at)
     branch = group[at]
     buyers = @buyers[branch.skill]
     for buyer in buyers {
@@ -220,7 +213,6 @@ pub fn Links.group_of(self, charity: Size) -> List<Branch> {
       if @has(c, branch.skill) { buyers.has(Size(c)) and covers(self, group, Size(c)) }
     }
 
-    prove covers_buyers(self, group, branch.skill)
     at += 1
   }
 

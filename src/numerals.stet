@@ -121,6 +121,7 @@ fn exact_decimal(number: Fraction) -> Text? {
 
   var text = with_point(division.quotient, places)
   while text.ends_with("0") {
+    // The point is still there, so the zero comes after it.
     invariant has_point(text) and is_exact_decimal(text, number)
     decreases text.size
 
@@ -166,11 +167,6 @@ pub fn show(number: Fraction) -> Text {
   if exact_decimal(number) is some(exact) {
     proof ends_if_written(exact, number)
     return exact
-  }
-
-  proof divisors.multiple_is_divided(number.below(), 0, 0)
-  prove if number.is_zero() {
-    divides(number.below(), number.above() * power(10, Places { count: 0 }.count))
   }
 
   "{number.numerator.decimal()}/{number.denominator.decimal()} (about {rounded_decimal(number)})"

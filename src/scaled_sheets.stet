@@ -90,7 +90,6 @@ proof fn markets_are_alike(
   } by {
     line = first_charity_row + at
     own = if line == row { factor } else { Ratio { above: 1, below: 1 } }
-    prove is_rescaled_row(before[line], after[line], was.skills.size, own)
     read_alike(before[line].cell(1), after[line].cell(1), charity.budget, now.charities[at].budget)
     rows_rate_alike(before[line], after[line], own, was, now, at)
   }
@@ -101,7 +100,6 @@ proof fn read_alike(before: [u8], after: [u8], was: Fraction, now: Fraction) {
   claim now == was
 
   if meaning(before) is some(a) and meaning(after) is some(b) {
-    lemmas.ratios_are_equal(now.above(), now.below(), b.above, b.below, a.above, a.below)
     lemmas.ratios_are_equal(now.above(), now.below(), a.above, a.below, was.above(), was.below())
   }
 
@@ -142,14 +140,6 @@ proof fn rows_rate_alike(
         b.below,
         a.above * factor.above,
         a.below * factor.below,
-      )
-      lemmas.ratios_are_equal(
-        s,
-        e,
-        a.above * factor.above,
-        a.below * factor.below,
-        r * factor.above,
-        d * factor.below,
       )
     }
   }

@@ -160,8 +160,6 @@ fn read_skills(header: Row, offer: Row) -> List<Skill> {
   offer.check_width(header)
   var skills = List<Skill>(), names = Set<Text>()
   for column in first_skill_column..header.cells.size {
-    invariant column == first_skill_column + skills.size
-    invariant every at, skill in skills { is_skill_of(header, offer, at, skill) }
     invariant every key: Text {
       names.has(key)
         == any earlier in first_skill_column..column { header.name_key(earlier) == key }
@@ -230,9 +228,6 @@ fn market_of(rows: [Row]) -> Market {
   var charities = List<Charity>(), names = Set<Text>()
   for done, row in rows[first_charity_row..] {
     invariant charities.size == done
-    invariant every at, charity in charities {
-      is_charity_of(rows[first_charity_row + at], charity)
-    }
 
     invariant every key: Text {
       names.has(key) == any earlier in first_charity_row..first_charity_row + done {

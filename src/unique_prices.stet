@@ -242,8 +242,6 @@ proof fn same_hours_cost_more(
   require d > 0, e > 0, above > 0, below > 0
   require x * below == above * d, y * below == above * e, p * e > q * d
   claim ((e * e) * p) * x > ((d * d) * q) * y
-
-  prove x * e > 0
 }
 
 proof fn nobody_pays_extra(market: Market, first: Outcome, second: Outcome, charity: Int) {

@@ -63,20 +63,6 @@ fn keenest_buyer(market: Market, buyers: [Size], bought: Size, other: Size) -> S
       if ratings[other].mul(theirs[bought]).compare(theirs[other].mul(ratings[bought])) <= 0 {
         continue
       }
-
-      prove every earlier in buyers[..done] {
-        rating(market, earlier, other) * rating(market, buyer, bought)
-          <= rating(market, buyer, other) * rating(market, earlier, bought)
-      } by {
-        lemmas.ratios_are_ordered(
-          rating(market, buyer, other),
-          rating(market, buyer, bought),
-          rating(market, rival, other),
-          rating(market, rival, bought),
-          rating(market, earlier, other),
-          rating(market, earlier, bought),
-        )
-      }
     }
 
     keenest = buyer
@@ -92,10 +78,6 @@ fn Auction.alternative(self, buyers: [Size], bought: Size, skill: Size) -> Alter
   claim @stays_until(result, bought, skill)
   claim if result is some(found) {
     @is_alternative(found) and found.bought == bought and found.skill == skill
-  }
-
-  prove every buyer in buyers { rating(@market, buyer, bought) > 0 } by {
-    prove is_fair(@market, @links, @ledger, buyer, bought)
   }
 
   charity = try keenest_buyer(@market, buyers, bought, skill)
@@ -136,7 +118,6 @@ fn Auction.nearest_alternative(self, group: [Branch]) -> Alternative? {
 
   var is_inside = List.filled(@prices.size, false), nearest: Alternative? = none
   for done, branch in group {
-    invariant is_inside.size == @prices.size
     invariant every skill, mark in is_inside {
       mark == any at in 0..done { group[at].skill == skill }
     }
@@ -145,6 +126,7 @@ fn Auction.nearest_alternative(self, group: [Branch]) -> Alternative? {
   }
 
   for done, branch in group {
+    // It's the nearest for the buyers of the branches so far.
     invariant @is_nearest(group, nearest, done)
 
     buyers = @links.buyers(branch.skill)
@@ -169,11 +151,7 @@ fn Auction.nearest_alternative(self, group: [Branch]) -> Alternative? {
           if @stays_until(nearest, s, t) { @stays_until(found, s, t) }
         }
       } by {
-        if nearest is some(other) {
-          @nearer_limit_holds(other, found, s, t)
-        } else {
-          @unwanted_sets_no_limit(found, s, t)
-        }
+        if nearest is some(other) { @nearer_limit_holds(other, found, s, t) }
       }
 
       nearest = found

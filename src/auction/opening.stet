@@ -12,7 +12,6 @@ fn Auction.is_free(self, newcomer: Size, skill: Size) -> Bool {
   proved require @matches_ledger() and skill < @prices.size
   claim result == is_free(@market, @ledger, newcomer, skill)
 
-  proof @prices[skill].has_sign_of(@ledger.price(skill), @ledger.scale)
   @prices[skill].is_zero() and not @market.charities[newcomer].ratings[skill].is_zero()
 }
 
@@ -25,7 +24,6 @@ fn Auction.free_skills(self, newcomer: Size) -> (List<Bool>, Fraction) {
   var marks = List<Bool>(), total = Fraction.zero()
   for at, skill in @market.skills {
     invariant marks.size == at and marks_free_skills(@market, @ledger, newcomer, marks)
-    invariant total.is_ratio(free_usefulness(@market, @ledger, newcomer, at), unit(@market))
 
     marks.push(@is_free(newcomer, at))
     if not marks[at] { continue }
@@ -34,14 +32,6 @@ fn Auction.free_skills(self, newcomer: Size) -> (List<Bool>, Fraction) {
     spec before = total
     total = total.add(usefulness)
     proof {
-      usefulness.multiplies(
-        rated,
-        rating(@market, newcomer, at),
-        1,
-        skill.hours,
-        hours(@market, at),
-        unit(@market),
-      )
       total.adds(
         before,
         free_usefulness(@market, @ledger, newcomer, at),
@@ -156,9 +146,6 @@ fn Auction.take_free_skills(edit self, newcomer: Size, free: [Bool], rate: Fract
         unit(@market),
       )
       prove now.paid(newcomer, skill) == now.price(skill) * hours(@market, skill)
-      prove every c in 0..@links.charities() { not @links.has(c, skill) } by {
-        prove is_fair(@market, old @links, @ledger, c, skill)
-      }
     }
 
     spec before = @links
@@ -175,7 +162,6 @@ fn Auction.take_free_skills(edit self, newcomer: Size, free: [Bool], rate: Fract
       holds(@links, c, s, now.paid(c, s), now.scale * unit(@market))
     }
   } by {
-    prove holds(old @links, c, s, @ledger.paid(c, s), @ledger.scale * unit(@market))
     finer_units(old @links, c, s, @ledger.paid(c, s), @ledger.scale, unit(@market), rate.below())
   }
 
@@ -195,7 +181,6 @@ fn Auction.open_bidding(edit self, newcomer: Size) -> Fraction {
   budget = @market.charities[newcomer].budget
   proof usefulness.has_sign_of(units, unit(@market))
   if usefulness.is_zero() {
-    proof @nothing_is_free(newcomer, best)
     buy = best else panic("every charity wants some skill")
     @links.add(newcomer, buy.skill, Fraction.zero())
     proof bidding.first_link_keeps_books(@market, was.links, @links, @ledger, newcomer, buy.skill)
@@ -223,11 +208,9 @@ fn Auction.open_bidding(edit self, newcomer: Size) -> Fraction {
   spent = rate.mul(usefulness)
   spec (whole, over) = (books.budget(@market, newcomer), rate.below() * unit(@market))
   proof {
-    spent.multiplies(rate, rate.above(), rate.below(), usefulness, units, unit(@market))
     affordable.divides(budget, whole, unit(@market), usefulness, units, unit(@market))
     fraction.compares(affordable, whole, units, rate, rate.above(), rate.below())
     fraction.compares(budget, whole * rate.below(), over, spent, rate.above() * units, over)
-    prove not budget.is_less(spent)
   }
 
   left = budget.sub(spent)

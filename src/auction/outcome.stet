@@ -20,10 +20,8 @@ fn Auction.purchase(self, charity: Size, skill: Size) -> Purchase {
   (points, price) = (@links.points(charity, skill), @prices[skill])
   spec (paid, each, scale) = (@ledger.paid(charity, skill), @ledger.price(skill), @ledger.scale)
   prove is_fair(@market, @links, @ledger, charity, skill)
-  proof price.has_sign_of(each, scale)
   bought = points.div(price)
   proof bought.divides(points, paid, scale * unit(@market), price, each, scale)
-  proof bought.restate(paid * scale, (scale * unit(@market)) * each, paid, each * unit(@market))
   Purchase { charity, skill, hours: bought }
 }
 
@@ -38,7 +36,6 @@ fn Auction.purchases(self) -> List<Purchase> {
 
   var purchases = List<Purchase>()
   for skill in 0..@prices.size {
-    invariant every purchase in purchases { @is_purchase(purchase) }
     invariant every c in 0..@links.charities() {
       every s in 0..skill {
         if @links.has(c, s) { lists(purchases, c, s) }
@@ -49,7 +46,6 @@ fn Auction.purchases(self) -> List<Purchase> {
     buyers = @links.buyers(skill)
     for done, charity in buyers {
       invariant purchases.size == before.size + done and purchases[..before.size] == before
-      invariant every purchase in purchases { @is_purchase(purchase) }
       invariant every at in 0..done {
         purchases[before.size + at].charity == buyers[at]
           and purchases[before.size + at].skill == skill

@@ -18,7 +18,6 @@ fn Auction.takings(self, skill: Size) -> Fraction {
   claim result.is_ratio(@ledger.takings(skill), @point())
 
   cost = @cost_of_all_hours(skill)
-  prove is_paid_for(@market, @ledger, skill)
   proof cost.multiplies(
     @prices[skill],
     @ledger.price(skill),
@@ -38,12 +37,10 @@ fn Auction.branch_costs(self, newcomer: Size, group: [Branch]) -> List<Fraction>
   proof bidding.group_costs_something(@market, @links, @ledger, newcomer, group)
   var costs = group.map(branch => @takings(branch.skill))
   for done, branch in reverse group {
-    invariant costs.size == group.size
     invariant every at, cost in costs {
       cost.is_ratio(cost_beyond(@ledger, group, at, done), @point())
     }
 
-    prove is_attached(@links, newcomer, group, done)
     parent = branch.parent else continue
     sum = costs[parent].add(costs[done])
     proof sum.adds(
@@ -72,8 +69,6 @@ fn Auction.total_cost(self, group: [Branch], costs: [Fraction]) -> Fraction {
 
   var total = Fraction.zero()
   for at, branch in group {
-    invariant total.is_ratio(new_points(@ledger, group, at), @point())
-
     if branch.parent is not none { continue }
     spec before = total
     total = total.add(costs[at])
@@ -181,7 +176,6 @@ fn Auction.affordable_rise(
     emptying = points.div(cost)
     proof {
       bidding.moves_on_link(@market, @links, @ledger, newcomer, group, charity, skill)
-      prove holds(@links, charity, skill, paid, @point())
       emptying.divides(points, paid, @point(), cost, lost, @point())
       emptying.restate(paid * @point(), @point() * lost, paid, lost)
       emptying.has_sign_of(paid, lost)
@@ -233,7 +227,6 @@ fn Auction.raise_prices(edit self, newcomer: Size, group: [Branch], rise: Fracti
   factor = rise.add(Fraction.whole(fraction.one()))
   prove factor.is_ratio(below + above, below)
   for done, branch in group {
-    invariant @prices.size == (old @prices).size
     invariant every s, price in @prices {
       if any at in 0..done { group[at].skill == s } {
         price.is_ratio(was.price(s) * (below + above), was.scale * below)
@@ -431,7 +424,6 @@ fn Auction.raise_by(
     and is_rise(@market, old @links, old @ledger, @links, @ledger, group, above, below)
 
   spec (was, before, point) = (@ledger, @links, @point())
-  proof bidding.group_costs_something(@market, @links, @ledger, newcomer, group)
   prove every c in 0..before.charities() {
     every s in 0..before.skills() {
       holds(before, c, s, topped_up(was, group, 0, rise, c, s), point * below)
@@ -557,15 +549,12 @@ fn Auction.raise(
   proof {
     prove @point() == was.point() * below
     spent.multiplies(total, needed, was.point(), rise, above, below)
-    unspent.restate(left, was.point(), below * left, @point())
     fraction.compares(unspent, below * left, @point(), spent, needed * above, @point())
-    prove not unspent.is_less(spent)
   }
 
   rest = unspent.sub(spent)
   proof {
     rest.subtracts(unspent, below * left, spent, needed * above, @point())
-    rest.has_sign_of(below * left - needed * above, @point())
     if rise != most {
       prove every link, _ in rerouted {
         margin(was.ledger, group, rise, link.0, link.1) != 0 or not is_within(was.links, @links)

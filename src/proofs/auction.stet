@@ -26,26 +26,6 @@ proof fn Auction.compare_buys(self, newcomer: Int, best: Buy?, buy: Buy) {
       other_price,
       @ledger.scale * other_rated,
     )
-    prove buy.points_per_use.is_less(other.points_per_use)
-      == (other_rated * price < rated * other_price)
-    prove every s in 0..buy.skill {
-      if buy.points_per_use.is_less(other.points_per_use) and @ledger.price(s) != 0 {
-        is_as_good(@market, @ledger, newcomer, buy.skill, s)
-      }
-    } by {
-      prove is_paid_for(@market, @ledger, s)
-        and is_as_good(@market, @ledger, newcomer, other.skill, s)
-      lemmas.ratios_are_ordered(
-        rated,
-        price,
-        other_rated,
-        other_price,
-        rating(@market, newcomer, s),
-        @ledger.price(s),
-      )
-    }
-  } else {
-    prove every s in 0..buy.skill { is_paid_for(@market, @ledger, s) }
   }
 }
 
@@ -60,17 +40,6 @@ proof fn finer_units(
 ) {
   require holds(links, charity, skill, paid, scale * unit), finer > 0
   claim holds(links, charity, skill, finer * paid, (scale * finer) * unit)
-}
-
-proof fn Auction.nothing_is_free(self, newcomer: Int, best: Buy?) {
-  require @is_sound(), 0 <= newcomer < @market.charities.size
-  require is_best_buy(@market, @ledger, newcomer, @prices.size, best),
-    free_usefulness(@market, @ledger, newcomer, @prices.size) == 0
-  claim best is some(buy) and books.is_best(@market, @ledger, newcomer, buy.skill)
-
-  if @market.charities[newcomer].ratings.find_where(each => each.value() > 0) is some(wanted) {
-    prove rating(@market, newcomer, wanted) > 0 and not is_free(@market, @ledger, newcomer, wanted)
-  }
 }
 
 proof fn Auction.rate_is_fair(
@@ -91,35 +60,9 @@ proof fn Auction.rate_is_fair(
 
   claim is_fair_rate(@market, @ledger, newcomer, rate.above(), rate.below())
 
-  prove every s in 0..@prices.size { is_paid_for(@market, @ledger, s) }
-
   if best is some(buy) {
     (price, rated) = (@ledger.price(buy.skill), rating(@market, newcomer, buy.skill))
     buy.points_per_use.has_sign_of(price, @ledger.scale * rated)
-    fraction.compares(
-      buy.points_per_use,
-      price,
-      @ledger.scale * rated,
-      rate,
-      rate.above(),
-      rate.below(),
-    )
-    prove every s in 0..@prices.size {
-      if @ledger.price(s) != 0 {
-        (rate.above() * @ledger.scale) * rating(@market, newcomer, s)
-          <= rate.below() * @ledger.price(s)
-      }
-    } by {
-      prove is_as_good(@market, @ledger, newcomer, buy.skill, s)
-      lemmas.ratios_are_ordered(
-        rate.below(),
-        rate.above() * @ledger.scale,
-        rated,
-        price,
-        rating(@market, newcomer, s),
-        @ledger.price(s),
-      )
-    }
   }
 }
 
@@ -177,15 +120,11 @@ proof fn Auction.keenest_turns_first(
 proof fn in_proportion(a: Fraction, x: Int, b: Fraction, y: Int, scale: Int) {
   require a.is_ratio(x, scale), b.is_ratio(y, scale)
   claim x * (b.above() * a.below()) == y * (b.below() * a.above())
-
-  prove (x * (b.above() * a.below())) * scale == (y * (b.below() * a.above())) * scale
 }
 
 proof fn Auction.unwanted_sets_no_limit(self, limit: Alternative?, bought: Int, other: Int) {
   require @is_sound(), 0 <= other < @prices.size, @stays_until(none, bought, other)
   claim @stays_until(limit, bought, other)
-
-  prove is_paid_for(@market, @ledger, other)
 }
 
 proof fn Auction.nearer_limit_holds(
@@ -201,23 +140,6 @@ proof fn Auction.nearer_limit_holds(
   require far.over.value() > 0, times * far.over.value() <= far.times.value() * over
 
   claim @stays_until(near, bought, other)
-
-  prove is_paid_for(@market, @ledger, bought)
-  prove every c in 0..@links.charities() {
-    if @links.has(c, bought) {
-      stays_as_good(@market, @ledger, c, bought, other, times, over)
-    }
-  } by {
-    prove stays_as_good(@market, @ledger, c, bought, other, far.times.value(), far.over.value())
-    lemmas.ratios_are_ordered(
-      rating(@market, c, bought) * @ledger.price(other),
-      rating(@market, c, other) * @ledger.price(bought),
-      far.times.value(),
-      far.over.value(),
-      times,
-      over,
-    )
-  }
 }
 
 // A rise by the share `above / below` that doesn't pass the nearest alternative is safe.
@@ -242,21 +164,6 @@ proof fn Auction.rise_is_safe(
           stays_as_good(@market, @ledger, c, s, t, below + above, below)
         }
       }
-    }
-  } by {
-    prove @stays_until(nearest, s, t)
-      and is_paid_for(@market, @ledger, s)
-      and is_paid_for(@market, @ledger, t)
-    if nearest is some(found) {
-      prove stays_as_good(@market, @ledger, c, s, t, found.times.value(), found.over.value())
-      lemmas.ratios_are_ordered(
-        rating(@market, c, s) * @ledger.price(t),
-        rating(@market, c, t) * @ledger.price(s),
-        found.times.value(),
-        found.over.value(),
-        below + above,
-        below,
-      )
     }
   }
 }
@@ -285,7 +192,6 @@ proof fn Auction.limit_is_a_tie(
   @rise_is_safe(group, found, above, below)
   bidding.room_to_rise_means_no_tie(@market, @links, @ledger, newcomer, group, below + above, below)
   (charity, bought) = (found.charity, found.bought)
-  prove is_fair(@market, @links, @ledger, charity, bought)
   lemmas.ratios_are_equal(
     rating(@market, charity, bought) * @ledger.price(found.skill),
     rating(@market, charity, found.skill) * @ledger.price(bought),

@@ -273,9 +273,6 @@ proof fn opened_link(
 proof fn stays_in_order(u: Int, v: Int, pa: Int, pb: Int, factor: Int, next_pb: Int) {
   require u >= 0, factor >= 0, v * pa <= u * pb, next_pb >= factor * pb
   claim v * (factor * pa) <= u * next_pb
-
-  mul_monotonic(v * pa, u * pb, factor)
-  mul_monotonic(factor * pb, next_pb, u)
 }
 
 pub proof fn linking_a_lone_skill_makes_no_cycle(
@@ -315,12 +312,6 @@ proof fn empty_link_is_sound(
   claim not before.has(charity, skill) and ledger.paid(charity, skill) == 0
 
   forest.joining_makes_no_cycle(before, after, charity, skill, closed)
-  prove is_fair(market, before, ledger, charity, skill)
-  prove every c in 0..after.charities() {
-    every s in 0..after.skills() { is_fair(market, after, ledger, c, s) }
-  } by {
-    prove is_fair(market, before, ledger, c, s)
-  }
 }
 
 pub proof fn first_link_keeps_books(
@@ -339,9 +330,7 @@ pub proof fn first_link_keeps_books(
   alone = Side { charities: range_list(0, before.charities()).map(c => c == newcomer), skills: [] }
   empty_link_is_sound(market, before, after, ledger, newcomer, skill, alone)
   books.no_link_means_no_outlay(market, before, ledger, newcomer)
-  prove leads_away(after, newcomer, newcomer, skill) by {
-    unfold leads_away(after, newcomer, newcomer, skill)
-  }
+  prove leads_away(after, newcomer, newcomer, skill)
 }
 
 // The charity is linked to `bought`, and would find the other skill just as good if the price of
@@ -416,20 +405,6 @@ proof fn tie_is_best(
   claim is_best(market, ledger, charity, skill)
 
   books.wanted_skill_has_a_price(market, links, ledger, charity, bought, skill)
-  prove is_fair(market, links, ledger, charity, bought)
-  prove every other in 0..market.skills.size {
-    is_as_good(market, ledger, charity, skill, other)
-  } by {
-    prove is_as_good(market, ledger, charity, bought, other) and is_paid_for(market, ledger, other)
-    lemmas.ratios_are_ordered(
-      rating(market, charity, skill),
-      ledger.price(skill),
-      rating(market, charity, bought),
-      ledger.price(bought),
-      rating(market, charity, other),
-      ledger.price(other),
-    )
-  }
 }
 
 // ## Raising the group's prices
@@ -486,11 +461,7 @@ pub proof fn group_costs_something(
       and ledger.takings(branch.skill) > 0
   } by {
     prove is_attached(links, newcomer, group, at)
-    prove is_fair(market, links, ledger, branch.buyer, branch.skill)
-      and is_paid_for(market, ledger, branch.skill)
   }
-
-  prove group.size > 0 and is_attached(links, newcomer, group, 0)
 
   rise_takes_new_points(ledger, group, group.size)
 }
@@ -519,13 +490,6 @@ pub proof fn moves_on_link(
 
   group_costs_something(market, links, ledger, newcomer, group)
   who_gains_and_loses(ledger, group, group.size, charity, skill)
-  prove every at in 0..group.size {
-    if is_rerouted_by(group, at, charity, skill) {
-      more == 0 and links.has(charity, skill) and charity != newcomer
-    }
-  } by {
-    prove is_attached(links, newcomer, group, at)
-  }
 
   if links.has(charity, skill) {
     prove is_fair(market, links, ledger, charity, skill)
@@ -611,17 +575,13 @@ pub proof fn rise_keeps_books(
   forest.cutting_makes_no_cycle(before, after)
   prove every s in 0..after.skills() { is_paid_for(market, now, s) } by {
     takings_after_rise(before, newcomer, group, was, now, above, below, s)
-    prove is_paid_for(market, was, s)
-      and now.price(s) == was.price(s) * growth(group, s, above, below)
   }
 
   prove every c in 0..newcomer { unspent(market, now, c) == 0 } by {
     outlay_after_rise(before, newcomer, group, was, now, above, below, c)
-    prove unspent(market, was, c) == 0
   }
 
   outlay_after_rise(before, newcomer, group, was, now, above, below, newcomer)
-  prove is_sound(market, after, now) and all_links_are_used(after, now)
 }
 
 proof fn raised_link(
@@ -661,22 +621,11 @@ proof fn raised_link(
       is_as_good(market, now, charity, skill, other)
     } by {
       prove now.price(other) == was.price(other) * growth(group, other, above, below)
-      if contains(group, skill) and not contains(group, other) {
-        prove stays_as_good(market, was, charity, skill, other, below + above, below)
-      } else {
-        prove is_as_good(market, was, charity, skill, other) and is_paid_for(market, was, other)
+      if contains(group, other) or not contains(group, skill) {
         mul_monotonic(
           growth(group, skill, above, below),
           growth(group, other, above, below),
           was.price(other),
-        )
-        stays_in_order(
-          rating(market, charity, skill),
-          rating(market, charity, other),
-          was.price(skill),
-          was.price(other),
-          growth(group, skill, above, below),
-          now.price(other),
         )
       }
     }
@@ -718,7 +667,6 @@ pub proof fn rise_makes_progress(
       }
     }
   } by {
-    prove is_cut_if_emptied(before, was, after, group, above, below, c, s)
     group_costs_something(market, before, was, newcomer, group)
     who_gains_and_loses(was, group, group.size, c, s)
     prove every at in 0..group.size {
@@ -759,14 +707,12 @@ proof fn rise_is_no_cheaper(
 
   prove every s in 0..links.skills() { now.takings(s) >= below * was.takings(s) } by {
     takings_after_rise(links, newcomer, group, was, now, above, below, s)
-    prove is_paid_for(market, was, s) and was.takings(s) >= 0
   }
 
   prove every branch in group {
     now.takings(branch.skill) > below * was.takings(branch.skill)
   } by {
     takings_after_rise(links, newcomer, group, was, now, above, below, branch.skill)
-    prove contains(group, branch.skill) and was.takings(branch.skill) > 0
   }
 }
 
@@ -795,21 +741,11 @@ proof fn cut_makes_progress(
 
   rise_is_no_cheaper(market, before, was, now, newcomer, group, above, below)
   prove is_attached(before, newcomer, group, at) and is_on_no_cycle(before, charity, skill)
-  unfold is_on_no_cycle(before, charity, skill)
   prove every side: Side {
     if is_bridge(before, side, charity, skill) {
       all_surpluses(now, newcomer) < all_surpluses(was, newcomer)
     }
   } by {
-    prove group[at].skill != skill and not side.separates(charity, group[at].skill)
-    prove every c in 0..before.charities() {
-      every s in 0..before.skills() {
-        if side.separates(c, s) { now.paid(c, s) == 0 }
-      }
-    } by {
-      prove is_fair(market, after, now, c, s)
-    }
-
     far = if side.separates(newcomer, skill) { skill } else { group[at].skill }
     progress.a_cut_loses_a_surplus(was, now, newcomer, below, side, far)
   }
@@ -884,9 +820,6 @@ pub proof fn full_rise_makes_a_tie(
   forest.group_is_what_is_reached(before, newcomer, group)
   forest.more_links_reach_more(before, after, newcomer)
   forest.more_links_reach_more(after, before, newcomer)
-  prove 0 <= skill < after.skills()
   prove now.price(bought) == was.price(bought) * (below + above)
     and now.price(skill) == was.price(skill) * below
-  prove ties_at(market, after, now, charity, bought, skill, 1, 1)
-  prove reaches(after, newcomer, bought) and not reaches(after, newcomer, skill)
 }

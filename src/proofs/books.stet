@@ -203,8 +203,6 @@ pub proof fn starts_cleared(market: Market, links: Links) {
   require links.charities() == market.charities.size, links.skills() == market.skills.size
   require only_first_have_joined(links, 0)
   claim is_cleared(market, links, empty_ledger(market), 0)
-
-  prove every s in 0..links.skills() { empty_ledger(market).takings(s) == 0 }
 }
 
 spec fn buys_something(links: Links, charity: Int) -> Bool {
@@ -214,12 +212,6 @@ spec fn buys_something(links: Links, charity: Int) -> Bool {
 pub proof fn no_link_means_no_outlay(market: Market, links: Links, ledger: Ledger, charity: Int) {
   require is_sound(market, links, ledger), 0 <= charity < links.charities()
   claim buys_something(links, charity) or ledger.outlay(charity) == 0
-
-  if not buys_something(links, charity) {
-    prove every s in 0..links.skills() { ledger.paid(charity, s) == 0 } by {
-      prove is_fair(market, links, ledger, charity, s)
-    }
-  }
 }
 
 // The outcome's numbers are the ledger's, with hours for points.
@@ -270,40 +262,12 @@ pub proof fn outcome_clears(market: Market, links: Links, ledger: Ledger, outcom
       }
     }
   } by {
-    prove has_hours(
-      market,
-      links,
-      ledger,
-      c,
-      s,
-      received(outcome, c, s),
-      outcome.denominator.value(),
-    )
     prove is_fair(market, links, ledger, c, s) and is_as_good(market, ledger, c, s, other)
-    same_order(
-      rating(market, c, s),
-      rating(market, c, other),
-      ledger.price(s),
-      ledger.price(other),
-      ledger.scale,
-      price(outcome, s),
-      price(outcome, other),
-      outcome.denominator.value(),
-    )
   }
 
   prove every s in 0..market.skills.size { is_settled(market, outcome, s) } by {
     skill_is_settled(market, links, ledger, outcome, s)
   }
-}
-
-// Skills a and b are rated `u` and `v`, and their prices are over `d` or over `e`.
-proof fn same_order(u: Int, v: Int, pa: Int, pb: Int, d: Int, qa: Int, qb: Int, e: Int) {
-  require d > 0, e > 0, qa * d == pa * e, qb * d == pb * e, v * pa <= u * pb
-  claim v * qa <= u * qb
-
-  mul_monotonic(v * pa, u * pb, e)
-  prove (v * qa) * d <= (u * qb) * d
 }
 
 proof fn budget_is_spent(
@@ -323,11 +287,7 @@ proof fn budget_is_spent(
     (ledger.scale * unit(market)) * (received(outcome, charity, s) * price(outcome, s))
       == (d * d) * ledger.paid(charity, s)
   } by {
-    prove is_fair(market, links, ledger, charity, s)
     prove has_hours(market, links, ledger, charity, s, received(outcome, charity, s), d)
-    prove received(outcome, charity, s) * (ledger.price(s) * unit(market))
-      == ledger.paid(charity, s) * d
-    prove price(outcome, s) * ledger.scale == ledger.price(s) * d
   }
 
   lemmas.sums_in_proportion(
@@ -363,16 +323,11 @@ proof fn skill_is_settled(
   d = outcome.denominator.value()
   prove is_paid_for(market, ledger, skill)
   prove price(outcome, skill) * ledger.scale == ledger.price(skill) * d
-  prove every c in 0..links.charities() {
-    is_fair(market, links, ledger, c, skill)
-      and has_hours(market, links, ledger, c, skill, received(outcome, c, skill), d)
-  }
 
   if is_wanted(market, skill) {
     prove every c in 0..links.charities() {
       if rating(market, c, skill) > 0 { ledger.price(skill) > 0 }
     } by {
-      prove unspent(market, ledger, c) == 0
       no_link_means_no_outlay(market, links, ledger, c)
       prove every s in 0..links.skills() {
         if links.has(c, s) { ledger.price(skill) > 0 }
@@ -400,8 +355,6 @@ proof fn skill_is_settled(
     prove every c in 0..links.charities() {
       ledger.paid(c, skill) == 0 and received(outcome, c, skill) == 0
     }
-
-    prove ledger.takings(skill) == 0 and given_out(outcome, skill) == 0
   }
 }
 
@@ -417,7 +370,4 @@ pub proof fn wanted_skill_has_a_price(
     links.has(charity, bought),
     rating(market, charity, skill) > 0
   claim ledger.price(skill) > 0
-
-  prove is_fair(market, links, ledger, charity, bought) and is_paid_for(market, ledger, skill)
-  prove is_as_good(market, ledger, charity, bought, skill)
 }

@@ -4,19 +4,11 @@ part of divisors
 pub proof fn multiple_is_divided(factor: Int, times: Int, number: Int) {
   require factor > 0, number == factor * times
   claim divides(factor, number)
-
-  if times >= 0 {
-    division_is_unique(number, factor, times, 0)
-  } else {
-    division_is_unique(-number, factor, -times, 0)
-  }
 }
 
 pub proof fn divides_multiple(factor: Int, number: Int, times: Int) {
   require divides(factor, number)
   claim divides(factor, number * times)
-
-  multiple_is_divided(factor, (number / factor) * times, number * times)
 }
 
 proof fn divides_combination(factor: Int, x: Int, y: Int, a: Int, b: Int, sum: Int) {
@@ -25,8 +17,6 @@ proof fn divides_combination(factor: Int, x: Int, y: Int, a: Int, b: Int, sum: I
 
   multiple_is_divided(factor, a * (x / factor) + b * (y / factor), sum)
 }
-
-pub proof fn coprime_to_one(number: Int) { claim are_coprime(number, 1) }
 
 // Steps whose determinant is 1 or -1 can be undone by others, so they lose and gain no factor.
 proof fn steps_keep_factors(x: Int, y: Int, a: Int, b: Int, c: Int, d: Int) {
@@ -70,16 +60,6 @@ proof fn small_gcd_keeps_factors(a: Int, b: Int, common: Int) {
     if divides(factor.value, common) { divides(factor.value, a) and divides(factor.value, b) }
   } by {
     divides_combination(factor.value, common, common, a / common, 0, a)
-    divides_combination(factor.value, common, common, b / common, 0, b)
-  }
-
-  prove every factor: Factor {
-    if divides(factor.value, a) and divides(factor.value, b) {
-      divides(factor.value, common) and divides(factor.value, 0)
-    }
-  } by {
-    prove factor.value <= b and a % factor.value == 0 and b % factor.value == 0
-    prove common % factor.value == 0
   }
 }
 
@@ -91,11 +71,8 @@ pub proof fn reduces_to_lowest_terms(a: Int, b: Int, common: Int) {
 
   // If it were 0, every number would divide `b`.
   multiple_is_divided(Factor { value: b + 1 }.value, 0, 0)
-  prove not divides(b + 1, b)
-  is_shared(a, b, common, Factor { value: b + 1 })
   multiple_is_divided(common, 1, common)
   multiple_is_divided(common, 0, 0)
-  is_shared(a, b, common, Factor { value: common })
   prove every factor: Factor {
     if divides(factor.value, a / common) and divides(factor.value, b / common) { factor.value == 1 }
   } by {
@@ -103,7 +80,6 @@ pub proof fn reduces_to_lowest_terms(a: Int, b: Int, common: Int) {
     multiple_is_divided(larger, a / common / factor.value, a)
     multiple_is_divided(larger, b / common / factor.value, b)
     is_shared(a, b, common, Factor { value: larger })
-    prove larger <= common
   }
 }
 
@@ -117,13 +93,8 @@ pub proof fn lowest_terms_are_unique(a: Int, b: Int, c: Int, d: Int) {
   require a >= 0, b > 0, c >= 0, d > 0, are_coprime(a, b), are_coprime(c, d), a * d == c * b
   claim a == c and b == d
 
-  multiple_is_divided(b, c, a * d)
-  multiple_is_divided(b, d, b * d)
   coprimes_cancel(a, b, b, d)
-  multiple_is_divided(d, a, c * b)
-  multiple_is_divided(d, b, d * b)
   coprimes_cancel(c, d, d, b)
-  prove b <= d and d <= b
 }
 
 proof fn coprimes_cancel(a: Int, b: Int, factor: Int, number: Int) {
@@ -169,7 +140,6 @@ proof fn carries_on(
     == a * limbs_value(x[..at + 1]) + b * limbs_value(y[..min(at + 1, y.size)])
 
   big.value_after_push(limbs, limb)
-  big.limb_place_value(at)
   big.prefix_value_step(x, at)
   if at < y.size { big.prefix_value_step(y, at) }
 }

@@ -74,12 +74,8 @@ pub proof fn cutting_makes_no_cycle(before: Links, after: Links) {
       if after.has(c, s) { is_on_no_cycle(after, c, s) }
     }
   } by {
-    prove is_on_no_cycle(before, c, s)
-    unfold is_on_no_cycle(before, c, s)
     prove every side: Side {
       if is_bridge(before, side, c, s) { is_on_no_cycle(after, c, s) }
-    } by {
-      bridge_is_on_no_cycle(after, side, c, s)
     }
   }
 }
@@ -125,7 +121,6 @@ pub proof fn joining_makes_no_cycle(
     }
   } by {
     prove is_on_no_cycle(before, c, s)
-    unfold is_on_no_cycle(before, c, s)
     prove every side: Side {
       if is_bridge(before, side, c, s) { is_on_no_cycle(after, c, s) }
     } by {
@@ -181,11 +176,6 @@ pub proof fn tree_grows(links: Links, root: Int, group: [Branch], branch: Branch
   claim every skill in 0..links.skills() {
     if contains(group, skill) { contains(group + [branch], skill) }
   }
-
-  prove (group + [branch])[group.size] == branch
-  prove every at in 0..group.size { is_attached(links, root, group + [branch], at) } by {
-    prove is_attached(links, root, group, at)
-  }
 }
 
 // The group has each skill that the charity is linked to.
@@ -232,11 +222,6 @@ pub proof fn stays_with_root(
 
   if count > 0 {
     stays_with_root(links, root, group, count - 1, side, charity, skill)
-    prove is_attached(links, root, group, count - 1)
-    prove not side.separates(group[count - 1].buyer, group[count - 1].skill)
-    if group[count - 1].parent is some(parent) {
-      prove not side.separates(group[count - 1].buyer, group[parent].skill)
-    }
   }
 }
 
@@ -251,13 +236,7 @@ pub proof fn leads_somewhere_new(links: Links, root: Int, group: [Branch], at: I
   claim is_new(links, root, group, buyer, group[at].skill)
 
   skill = group[at].skill
-  prove every other in 0..group.size {
-    not (group[other].buyer == buyer
-      and (group[other].skill == skill or source(group, other) == skill))
-  }
 
-  prove is_on_no_cycle(links, buyer, skill)
-  unfold is_on_no_cycle(links, buyer, skill)
   prove every side: Side {
     if is_bridge(links, side, buyer, skill) { is_new(links, root, group, buyer, skill) }
   } by {
@@ -273,10 +252,6 @@ pub spec fn is_new(links: Links, root: Int, group: [Branch], buyer: Int, skill: 
 pub proof fn tree_is_bounded(links: Links, root: Int, group: [Branch]) {
   require is_tree(links, root, group)
   claim group.size <= links.skills()
-
-  prove every at, branch in group { branch.skill < links.skills() } by {
-    prove is_attached(links, root, group, at)
-  }
 
   pigeonhole_in_range(group, branch => branch.skill, 0, links.skills())
 }
@@ -329,12 +304,6 @@ pub proof fn group_is_what_is_reached(links: Links, root: Int, group: [Branch]) 
   claim every s in 0..links.skills() { contains(group, s) == reaches(links, root, s) }
 
   group_is_closed(links, root, group)
-  prove every s in 0..links.skills() {
-    if reaches(links, root, s) { contains(group, s) }
-  } by {
-    unfold reaches(links, root, s)
-    prove not side_of(links, root, group).separates(root, s)
-  }
 
   prove every side: Side {
     if is_closed(links, side) {
@@ -342,10 +311,6 @@ pub proof fn group_is_what_is_reached(links: Links, root: Int, group: [Branch]) 
     }
   } by {
     stays_with_root(links, root, group, group.size, side, -1, -1)
-  }
-
-  prove every branch in group { reaches(links, root, branch.skill) } by {
-    unfold reaches(links, root, branch.skill)
   }
 }
 
@@ -359,30 +324,6 @@ pub proof fn more_links_reach_more(fewer: Links, more: Links, root: Int) {
     every s in 0..more.skills() {
       if leads_away(fewer, root, c, s) { leads_away(more, root, c, s) }
     }
-  }
-
-  prove every side: Side {
-    if is_closed(more, side) { is_closed(fewer, side) }
-  }
-
-  prove every s in 0..more.skills() {
-    if reaches(fewer, root, s) { reaches(more, root, s) }
-  } by {
-    unfold reaches(fewer, root, s)
-    unfold reaches(more, root, s)
-  }
-
-  prove every c in 0..more.charities() {
-    every s in 0..more.skills() {
-      if leads_away(fewer, root, c, s) { leads_away(more, root, c, s) }
-    }
-  } by {
-    prove every side: Side {
-      if is_closed_but_for(more, side, c, s) { is_closed_but_for(fewer, side, c, s) }
-    }
-
-    unfold leads_away(fewer, root, c, s)
-    unfold leads_away(more, root, c, s)
   }
 }
 
@@ -398,24 +339,6 @@ pub proof fn new_link_leads_away(
   require is_within(before, after), not before.has(charity, skill), after.has(charity, skill)
   require before.has(charity, bought), reaches(before, root, bought)
   claim leads_away(after, root, charity, skill) and reaches(after, root, skill)
-
-  unfold reaches(before, root, bought)
-  prove every side: Side {
-    if is_closed_but_for(after, side, charity, skill) {
-      side.has_charity(charity) == side.has_charity(root)
-    }
-  } by {
-    prove is_closed(before, side)
-  }
-
-  prove every side: Side {
-    if is_closed(after, side) { not side.separates(root, skill) }
-  } by {
-    prove is_closed_but_for(after, side, charity, skill)
-  }
-
-  unfold leads_away(after, root, charity, skill)
-  unfold reaches(after, root, skill)
 }
 
 pub spec fn is_branch(group: [Branch], charity: Int, skill: Int) -> Bool {
@@ -434,16 +357,7 @@ pub proof fn outward_link_is_a_branch(
   claim is_branch(group, charity, skill)
 
   group_is_closed(links, root, group)
-  unfold leads_away(links, root, charity, skill)
-  prove is_closed_but_for(links, side_of(links, root, group), charity, skill)
-  prove contains(group, skill)
   if group.find_where(branch => branch.skill == skill) is some(at) and group[at].buyer != charity {
-    prove every other in 0..=at { source(group, other) != skill } by {
-      prove is_attached(links, root, group, other)
-    }
-
-    prove is_on_no_cycle(links, charity, skill)
-    unfold is_on_no_cycle(links, charity, skill)
     prove every side: Side { not is_bridge(links, side, charity, skill) } by {
       stays_with_root(links, root, group, at + 1, side, charity, skill)
     }

@@ -9,8 +9,6 @@ pub proof fn Fraction.has_sign_of(self, x: Int, u: Int) {
 pub proof fn Fraction.restate(self, x: Int, u: Int, y: Int, v: Int) {
   require @is_ratio(x, u), v > 0, x * v == y * u
   claim @is_ratio(y, v)
-
-  prove (@above() * v) * u == (y * @below()) * u
 }
 
 pub proof fn Fraction.adds(self, a: Fraction, x: Int, b: Fraction, y: Int, u: Int) {
@@ -42,7 +40,6 @@ pub proof fn Fraction.divides(self, a: Fraction, x: Int, u: Int, b: Fraction, y:
     b.is_ratio(y, v)
   claim @is_ratio(x * v, u * y)
 
-  b.has_sign_of(y, v)
   @restate(a.above() * b.below(), a.below() * b.above(), x * v, u * y)
 }
 
@@ -50,18 +47,6 @@ pub proof fn compares(a: Fraction, x: Int, u: Int, b: Fraction, y: Int, v: Int) 
   require a.is_ratio(x, u), b.is_ratio(y, v)
   claim a.is_less(b) == (x * v < y * u)
   claim (a.above() * b.below() == b.above() * a.below()) == (x * v == y * u)
-
-  same_sign(
-    a.above() * b.below() - b.above() * a.below(),
-    u * v,
-    x * v - y * u,
-    a.below() * b.below(),
-  )
-}
-
-proof fn same_sign(a: Int, u: Int, b: Int, v: Int) {
-  require u > 0, v > 0, a * u == b * v
-  claim (a < 0) == (b < 0) and (a == 0) == (b == 0)
 }
 
 // A denominator that all of these can be written over.
@@ -81,11 +66,5 @@ pub proof fn product_is_common(fractions: [Fraction], at: Int) {
   if at < earlier.size {
     product_is_common(earlier, at)
     divisors.divides_multiple(fractions[at].below(), product_of_denominators(earlier), last.below())
-  } else {
-    divisors.multiple_is_divided(
-      last.below(),
-      product_of_denominators(earlier),
-      product_of_denominators(fractions),
-    )
   }
 }

@@ -229,7 +229,6 @@ proof fn shifts_of_charity(
   if count > 0 {
     last = count - 1
     shifts_of_charity(links, root, group, ledger, last, charity)
-    prove is_attached(links, root, group, last)
     sum_of_one_term(
       links.skills(),
       group[last].skill,
@@ -270,8 +269,6 @@ proof fn shifts_of_skill(
   if count > 0 {
     last = count - 1
     shifts_of_skill(links, root, group, ledger, last, skill, at)
-    prove is_attached(links, root, group, last)
-    prove is_child(group, last, at) == (source(group, last) == skill)
     sum_of_one_term(
       links.charities(),
       group[last].buyer,
@@ -305,7 +302,6 @@ pub proof fn no_child_comes_first(
   decreases at + 1 - first
 
   if first <= at {
-    prove is_attached(links, root, group, first)
     no_child_comes_first(links, root, group, ledger, at, first + 1)
   }
 }

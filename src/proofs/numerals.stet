@@ -10,10 +10,7 @@ proof fn joined_digits(whole: [u8], places: [u8]) {
   claim are_digits(whole + places) == (are_digits(whole) and are_digits(places))
   decreases places.size
 
-  if places.size > 0 {
-    prove (whole + places)[..whole.size + places.size - 1] == whole + places[..places.size - 1]
-    joined_digits(whole, places[..places.size - 1])
-  }
+  if places.size > 0 { joined_digits(whole, places[..places.size - 1]) }
 }
 
 proof fn zeros_are_nothing(count: Int) { claim value_of_digits(repeated_byte('0', count), 10) == 0 }
@@ -29,9 +26,7 @@ proof fn point_goes_in(units: Int, digits: [u8], point: Int) {
   zeros_are_nothing(digits.size - decimal(units).size)
   decimal_back(units)
   joined_digits(repeated_byte('0', digits.size - decimal(units).size), decimal(units))
-  prove digits[..point] + digits[point..] == digits
   joined_digits(digits[..point], digits[point..])
-  prove text.find('.') == point
 }
 
 proof fn last_zero_adds_nothing(text: [u8], number: Fraction) {
@@ -40,9 +35,6 @@ proof fn last_zero_adds_nothing(text: [u8], number: Fraction) {
 
   shorter = text[..text.size - 1]
   if text.find('.') is some(point) {
-    prove shorter.find('.') == point
-    prove shorter[..point] == text[..point]
-    prove shorter[point + 1..] == text[point + 1..][..text.size - point - 2]
     prove decimal_meaning(text) is some(long)
       and decimal_meaning(shorter) is some(short)
       and long.above == 10 * short.above
@@ -55,18 +47,11 @@ proof fn last_point_adds_nothing(text: [u8]) {
   claim if text.last() == '.' {
     decimal_meaning(text[..text.size - 1]) == decimal_meaning(text)
   }
-
-  if text.last() == '.' {
-    prove text.find('.') == text.size - 1
-    prove text[..text.size - 1].find('.') is none
-  }
 }
 
 proof fn three_digits(number: Int) {
   require number >= 0
   claim (decimal(number).size >= 3) == (number >= 100)
-
-  unfold decimal(number) 3
 }
 
 proof fn more_digits_are_more_bits(places: Int, number: Int) {
@@ -80,15 +65,6 @@ proof fn more_digits_are_more_bits(places: Int, number: Int) {
 proof fn ends_if_written(text: [u8], number: Fraction) {
   require is_exact_decimal(text, number)
   claim decimals_end(number)
-
-  if decimal_meaning(text) is some(ratio) {
-    places = Places { count: (text.cut('.').1 else []).size }
-    divisors.multiple_is_divided(
-      number.below(),
-      ratio.above,
-      number.above() * power(10, places.count),
-    )
-  }
 }
 
 proof fn never_ends(number: Fraction, enough: Int) {
@@ -110,12 +86,9 @@ proof fn few_places_are_enough(above: Int, below: Int, places: Int, enough: Int)
   decreases below + max(places, 0)
 
   times = above * power(10, places) / below
-  if places <= 0 {
-    divisors.divides_multiple(below, above, power(10, enough))
-  } else if below % 2 == 0 or below % 5 == 0 {
+  if places <= 0 {} else if below % 2 == 0 or below % 5 == 0 {
     (factor, other) = if below % 2 == 0 { (2, 5) } else { (5, 2) }
     (next_above, next_below) = (above * other, below / factor)
-    divisors.multiple_is_divided(next_below, times, next_above * power(10, places - 1))
     few_places_are_enough(next_above, next_below, places - 1, enough - 1)
     divisors.multiple_is_divided(
       below,
@@ -123,9 +96,7 @@ proof fn few_places_are_enough(above: Int, below: Int, places: Int, enough: Int)
       above * power(10, enough),
     )
   } else {
-    prove below * times == 10 * (above * power(10, places - 1))
     tens_are_in_the_other(below, times, above * power(10, places - 1))
-    divisors.multiple_is_divided(below, times / 10, above * power(10, places - 1))
     few_places_are_enough(above, below, places - 1, enough)
   }
 }

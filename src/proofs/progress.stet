@@ -132,19 +132,10 @@ pub proof fn a_cut_loses_a_surplus(
     c => far_outlay(before, root, side, c),
     c => far_outlay(after, root, side, c),
   )
-  lemmas.sum_of_weighted_difference(
-    range_list(0, skills),
-    1,
-    s => far_takings(after, root, side, s),
-    finer,
-    s => far_takings(before, root, side, s),
-    s => far_takings(after, root, side, s) - finer * far_takings(before, root, side, s),
-  )
   prove range_list(0, skills)[skill] == skill
   prove range_list(0, skills)
       .sum(s => far_takings(after, root, side, s) - finer * far_takings(before, root, side, s))
     > 0
-  prove finer * surplus(before, root, side, charities, skills) > 0
   lost_surplus_counts(before, after, root, finer, side, charities, skills, 0, 0)
 }
 
@@ -162,20 +153,6 @@ proof fn closed_side_has_no_surplus(ledger: Ledger, root: Int, side: Side) {
   }
 
   claim surplus(ledger, root, side, charities, skills) == 0
-
-  prove every c in 0..charities {
-    far_outlay(ledger, root, side, c)
-      == range_list(0, skills).sum(s => far_paid(ledger, root, side, c, s))
-  } by {
-    cases side.has_charity(c) == side.has_charity(root)
-  }
-
-  prove every s in 0..skills {
-    far_takings(ledger, root, side, s)
-      == range_list(0, charities).sum(c => far_paid(ledger, root, side, c, s))
-  } by {
-    cases side.separates(root, s)
-  }
 
   sum_by_rows_or_columns(
     range_list(0, charities),
