@@ -40,6 +40,13 @@ test "a charity moves on to a skill that it didn't buy at first" {
     == ["4 2", "0 0.5", "0.25 0.5", "0.75 0"]
 }
 
+// Any split of each charity's two hours would clear this. A change that picks another should do so
+// on purpose, since a company may run the same sheet again.
+test "a tie is settled in the same way as before" {
+  expect solve("charity,budget,a,b,c\nhours,,2,2,2\nA,2,1,1,1\nB,2,1,1,1\nC,2,1,1,1")
+    == ["1 1 1", "0 0 2", "0 2 0", "2 0 0"]
+}
+
 fn random_market(seed: u64, charities: Int, skills: Int, top: Int) -> Market {
   var rng = random.new(seed), text = "charity,budget"
   for skill in 0..skills { text += ",s{skill}" }

@@ -51,3 +51,31 @@ test "a mistake in a charity's row" {
     == "3: A rates every skill 0, so it has nothing to spend its budget on"
   expect mistake_in(top + "\"A,5,1,1") == "3: a quote isn't closed"
 }
+
+type Cell = empty | blank | number | padded | with_comma | with_quote | with_break
+
+// How a cell is written, and what it holds.
+table spelling(cell: Cell) -> (Str, Str) {
+  :empty      => ("", "")
+  :blank      => (" \u{a0}", "")
+  :number     => ("7.5", "7.5")
+  :padded     => ("\t25/3\u{a0} ", "25/3")
+  :with_comma => ("\" 1,5\"", "1,5")
+  :with_quote => ("\"a \"\"b\"\"\"", "a \"b\"")
+  :with_break => ("\"a\nb\"", "a\nb")
+}
+
+// The claims start from these rows, so nothing else would notice a cell that was lost or moved.
+test "a sheet is split into its cells, on the lines where they start" (
+  written: List<List<Cell>>,
+  has_crlf: Bool,
+) {
+  var text = "", expected = List<Row>()
+  for row in written {
+    cells = row.map(cell => Text(spelling(cell).1))
+    if not cells.join("").is_empty() { expected.push(Row { line: text.count("\n") + 1, cells }) }
+    text += row.map(cell => spelling(cell).0).join(",") + if has_crlf { "\r\n" } else { "\n" }
+  }
+
+  expect read_rows(text) == expected
+}
