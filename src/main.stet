@@ -49,6 +49,16 @@ fn print_report(file: cli.FileOrDash?) -> u8 {
     }
   }
 
+  // Any other exit code has its own cause, so a valid sheet is never turned away.
+  claim match result {
+    0 => true
+    1 => any read_input(_) returned input {
+      input.utf8() is none or (input.utf8() is some(text) and report_for(text) fails)
+    }
+    2 => read_input failed _
+    else => result == 3 and io.with_stdout failed _
+  }
+
   // No report is printed for a sheet that's refused.
   claim result == 0 or result == Failure.lost_output.exit_code or io.printed() == ""
 

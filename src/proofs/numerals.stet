@@ -86,7 +86,8 @@ proof fn few_places_are_enough(above: Int, below: Int, places: Int, enough: Int)
   decreases below + max(places, 0)
 
   times = above * power(10, places) / below
-  if places <= 0 {} else if below % 2 == 0 or below % 5 == 0 {
+  if places <= 0 { return }
+  if below % 2 == 0 or below % 5 == 0 {
     (factor, other) = if below % 2 == 0 { (2, 5) } else { (5, 2) }
     (next_above, next_below) = (above * other, below / factor)
     few_places_are_enough(next_above, next_below, places - 1, enough - 1)
