@@ -22,6 +22,7 @@
    of a charity whose budget is no larger.
 6. The numbers are exact. A rounded one is only ever shown beside the exact one, marked "about".
 7. The reason given for each skill that a charity didn't receive is true.
+8. Every valid sheet gets a report, and the same sheet always gets the same one.
 
 ## Other rules that a user would notice
 - An empty rating is a mistake, and isn't read as 0, since it may have been forgotten.

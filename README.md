@@ -41,22 +41,41 @@ and 30 about 4 seconds, and one of 3,000 and 40 about 40 seconds.
 
 ## How far you can trust it
 
-**Checked on every run,** before anything is printed, by a check that's proved to pass exactly the
-outcomes that keep these rules (src/clearing.stet):
+The proofs start at a sheet's cells, and stop where the numbers are put into the report's sentences.
+
+**Proved** of reading the sheet (src/sheet.stet, src/numerals.stet):
+- Once it's split into cells, a sheet is accepted just when it's valid. The market then has exactly
+  its names, hours, budgets and ratings.
+
+**Proved** of the auction, for every market (src/auction.stet, with the rules in src/clearing.stet):
+- It ends, without a panic, and with an outcome that keeps these rules. They're checked again on
+  every run, before anything is printed.
 - Each charity spends exactly its budget.
 - Every hour of a wanted skill is given out exactly once. Any other skill is free, and nobody gets it.
 - Nobody receives a skill when another would give them more usefulness per point.
 
-**Proved** of every outcome that passes that check:
-- No other prices would pass, and multiplying all of one charity's ratings by the same positive
-  number changes no price (src/unique_prices.stet).
+**Proved** of every outcome that keeps those rules:
+- No other prices would keep them (src/unique_prices.stet). Multiplying all the ratings in one
+  charity's row by the same positive number changes no price (src/scaled_sheets.stet).
 - Every charity receives something, and could afford nothing more useful. None would rather have the
   hours of a charity whose budget is no larger (src/fairness.stet).
 - The reason that's chosen for a skill that a charity doesn't receive is true: it's of no use, it's
   worse value, or it ties with the best. The usefulness per point and the break-even price that are
   worked out for it are right (src/reasons.stet).
 
-**Only tested:** that the auction always ends with an outcome that passes (if one didn't, the program
-would stop and print no prices), reading the sheet, and turning the outcome and the reasons into the
-report's words and numbers. test/audit.py checks the printed reports of hundreds of generated markets
-against the rules, with arithmetic of its own.
+**Proved** of the numbers (src/fraction.stet, src/clearing.stet, src/numerals.stet):
+- Each price, rating, number of hours and cost that's worked out for the report is exact.
+- A number is written as its exact decimal if it has one, and otherwise as a fraction in lowest terms.
+  The value marked "about" is then correctly rounded, to at least two places and three digits.
+
+**Proved** of the command (src/main.stet):
+- Every valid sheet gets a report, unless the input can't be read or the output can't be written.
+- What's printed depends only on the sheet, so the same sheet gets the same hours, even in a tie.
+
+The proofs take Stet's own libraries at their word. They don't cover how long a run takes, or running
+out of memory, or out of stack in the library that multiplies and divides long numbers.
+
+**Only tested:** the command line, splitting the CSV text into trimmed cells, which names count as the
+same, the messages about mistakes, and the report's words and layout, including which number goes
+where. test/audit.py reads the printed reports of hundreds of generated markets, and checks every
+number in them against the rules, with arithmetic of its own.
