@@ -24,6 +24,22 @@ test "accepts what a spreadsheet saves, and columns lined up by hand" {
   expect read_market(each(saved, lined_up)) == plain
 }
 
+test "spaces around a quoted cell are ignored, as they are around any other" {
+  plain = read_market("charity,budget,\"design, web\"\nhours,,40\n\"Food, Inc\",1,2")
+  lined_up = """
+    charity,     budget, "design, web"
+    hours,       ,       40
+    "Food, Inc"  , 1,    2
+    """
+  expect read_market(lined_up) == plain
+}
+
+test "a stray quote is a mistake, and doesn't swallow the next charity" {
+  expect mistake_in(top + "The \"Hub\",1,1,1") == "3: an unquoted cell contains a quote"
+  expect mistake_in(top + "\"A,1,1,1\n\"B\",1,1,1")
+    == "4: there's text after a cell's closing quote"
+}
+
 test "a mistake in the first two rows" {
   bad_header = `1: the first row must be "charity,budget," and then the skills' names`
   expect mistake_in("") == "1: the sheet is empty"
@@ -52,17 +68,18 @@ test "a mistake in a charity's row" {
   expect mistake_in(top + "\"A,5,1,1") == "3: a quote isn't closed"
 }
 
-type Cell = empty | blank | number | padded | with_comma | with_quote | with_break
+type Cell = empty | blank | number | padded | with_comma | with_quote | with_break | padded_quotes
 
 // How a cell is written, and what it holds.
 table spelling(cell: Cell) -> (Str, Str) {
-  :empty      => ("", "")
-  :blank      => (" \u{a0}", "")
-  :number     => ("7.5", "7.5")
-  :padded     => ("\t25/3\u{a0} ", "25/3")
-  :with_comma => ("\" 1,5\"", "1,5")
-  :with_quote => ("\"a \"\"b\"\"\"", "a \"b\"")
-  :with_break => ("\"a\nb\"", "a\nb")
+  :empty         => ("", "")
+  :blank         => (" \u{a0}", "")
+  :number        => ("7.5", "7.5")
+  :padded        => ("\t25/3\u{a0} ", "25/3")
+  :with_comma    => ("\" 1,5\"", "1,5")
+  :with_quote    => ("\"a \"\"b\"\"\"", "a \"b\"")
+  :with_break    => ("\"a\nb\"", "a\nb")
+  :padded_quotes => (" \t\"a, \"\" ,b\" ", "a, \" ,b")
 }
 
 // The claims start from these rows, so nothing else would notice a cell that was lost or moved.
