@@ -29,7 +29,8 @@
 - The sheet needs at least one skill and one charity. Only its first mistake is reported.
 - Two skills, or two charities, can't have names that differ only in case.
 - The sheet is UTF-8 and separated by commas. Spaces around a cell, rows of empty cells, and the case
-  of "charity", "budget" and "hours" are ignored.
+  of "charity", "budget" and "hours" are ignored. Only plain spaces and tabs may stand outside a
+  cell's quotes.
 - The report keeps the sheet's order, except that a charity's purchases come before its explanations.
 - The price that a skill "would have to fall to" is the one at which it would tie with the charity's
   best value, if the other prices stayed as they are.

@@ -100,7 +100,8 @@ fn Row.mistake(self, message: Str) -> Mistake { Mistake { line: @line, message }
 
 // Leaves out rows of empty cells, which spreadsheets often add.
 pub fn read_rows(text: Str) -> List<Row> {
-  var reader = csv.reader(text, ','), rows = List<Row>()
+  strict = csv.repair(text, ',', csv.Leniency { trim_around_quotes: true })
+  var reader = csv.reader(strict, ','), rows = List<Row>()
   while reader.next() catch e { fail Mistake { line: e.line, message: "{e.kind.message()}" } } {
     cells = reader.row.map(cell => Text(unicode.trim(cell)))
     if cells.any(cell => not cell.is_empty()) { rows.push(Row { line: reader.line, cells }) }
