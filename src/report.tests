@@ -35,3 +35,14 @@ test "a charity that receives every skill needs no explanation" {
     "  1 hour of carpentry, for 1 point.",
   ]
 }
+
+fn report_on(text: Str) -> Text {
+  market = sheet.read_market(text)
+  write(market, auction.clear(market))
+}
+
+// Hebrew and Arabic text often ends with an invisible mark of its direction.
+test "a direction mark doesn't garble a name" {
+  expect report_on("charity,budget,עיצוב\u{200f}\nhours,,1\nלתת\u{200f},1,1")
+    == report_on("charity,budget,עיצוב\nhours,,1\nלתת,1,1")
+}
