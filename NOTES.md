@@ -36,4 +36,5 @@
   best value, if the other prices stayed as they are.
 - A number whose decimals end is printed as a decimal. Any other is a fraction in lowest terms, with a
   rounded value that has at least two places and three significant digits.
-- A control character in a name is printed as U+FFFD.
+- A control character in a name is printed as U+FFFD. The invisible marks of direction in Hebrew and
+  Arabic text are left out.

@@ -1,10 +1,10 @@
 // Writes an outcome for people to read.
-import printf
 import unicode
 import ./clearing { Outcome }
 import ./fraction { Fraction }
 import ./lemmas
 import ./market { Market }
+import ./naming
 import ./numerals { show }
 import ./reasons { Reason }
 
@@ -23,7 +23,7 @@ fn price_table(market: Market, outcome: Outcome) -> Text {
       ""
     }
 
-    rows.push([skill.name, show(skill.hours), "{show(price)}{remark}"])
+    rows.push([naming.printable(skill.name), show(skill.hours), "{show(price)}{remark}"])
   }
 
   unicode.format_table(rows, [])
@@ -81,9 +81,7 @@ pub fn write(market: Market, outcome: Outcome) -> Text {
   var report = price_table(market, outcome)
   for charity in 0..market.charities.size {
     report += "\n"
-    for line in charity_lines(market, outcome, charity) {
-      report += "{printf.replace_control_chars(line)}\n"  // A name could hold a terminal's escapes.
-    }
+    for line in charity_lines(market, outcome, charity) { report += "{naming.printable(line)}\n" }
   }
 
   report
