@@ -96,3 +96,16 @@ test "a sheet is split into its cells, on the lines where they start" (
 
   expect read_rows(text) == expected
 }
+
+test "names that would look the same in the report are refused" {
+  again = each("Food\u{a0}Bank", "Food Bank\u{200b}", "\u{feff}Food Bank", "Food Bank\u{200e}")
+  expect mistake_in(top + "Food Bank,1,1,1\n{again},1,1,1")
+    == "4: the charity {again} is listed twice"
+  expect mistake_in("charity,budget,\"a\nb\",a\tb\nhours,,1,1\nA,1,1,0")
+    == "1: the skill a\tb is listed twice"
+}
+
+test "a name that can't be seen is no name" {
+  expect mistake_in(top + "\u{200b},1,1,1") == "3: a charity has no name"
+  expect mistake_in("charity,budget,\u{200e}\nhours,,1\nA,1,1") == "1: a skill has no name"
+}
