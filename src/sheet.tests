@@ -109,3 +109,48 @@ test "a name that can't be seen is no name" {
   expect mistake_in(top + "\u{200b},1,1,1") == "3: a charity has no name"
   expect mistake_in("charity,budget,\u{200e}\nhours,,1\nA,1,1") == "1: a skill has no name"
 }
+
+// A piece of a name as it's typed, and what a reader makes of it in the report.
+table Piece      | typed: Str | seen: Str {
+  small_e        | "e"        | "e"
+  capital_e      | "E"        | "e"
+  accented       | "\u{e9}"   | "\u{e9}"
+  accent_apart   | "E\u{301}" | "\u{e9}"
+  hyphen         | "-"        | "-"
+  space          | " "        | " "
+  no_break_space | "\u{a0}"   | " "
+  wide_space     | "\u{3000}" | " "
+  zero_width     | "\u{200b}" | ""
+  soft_hyphen    | "\u{ad}"   | ""
+  direction_mark | "\u{200f}" | ""
+  escape         | "\u{1b}"   | "\u{fffd}"
+  override       | "\u{202e}" | "\u{fffd}"
+}
+
+fn as_typed(name: [Piece]) -> Text { name.map(piece => piece.typed).join("") }
+
+fn as_seen(name: [Piece]) -> Text {
+  name.map(piece => piece.seen).join("").words().list().join(" ")
+}
+
+test "two names are accepted just when a reader can see both, and tell them apart" (
+  first: List<Piece>,
+  second: List<Piece>,
+) {
+  // Two drawn names seldom look the same, so the first is also tried beside its own plain spelling.
+  (other, other_seen) = each((as_typed(second), as_seen(second)), (as_seen(first), as_seen(first)))
+  text = each(
+    top + "{as_typed(first)},1,1,1\n{other},1,1,1",
+    "charity,budget,{as_typed(first)},{other}\nhours,,1,1\nA,1,1,1",
+  )
+
+  ending = if as_seen(first) == "" or other_seen == "" {
+    "has no name"
+  } else if as_seen(first) == other_seen {
+    "is listed twice"
+  } else {
+    "no mistake"
+  }
+
+  expect mistake_in(text).ends_with(ending)
+}
