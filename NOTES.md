@@ -27,7 +27,8 @@
 ## Other rules that a user would notice
 - An empty rating is a mistake, and isn't read as 0, since it may have been forgotten.
 - The sheet needs at least one skill and one charity. Only its first mistake is reported.
-- Two skills, or two charities, can't have names that differ only in case.
+- Two skills, or two charities, can't have names that would differ in the report only by case, by the
+  kind or number of spaces between words, or by invisible characters. A name must be visible.
 - The sheet is UTF-8 and separated by commas. Spaces around a cell, rows of empty cells, and the case
   of "charity", "budget" and "hours" are ignored. Only plain spaces and tabs may stand outside a
   cell's quotes.

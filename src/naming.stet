@@ -1,15 +1,34 @@
-// How the names of skills and charities are printed.
+// How the names of skills and charities are printed, and which count as the same.
 import printf
+import unicode
 
 // These are invisible and harmless, and are common in Hebrew and Arabic text.
 fn is_direction_mark(char: Char) -> Bool { char is '\u{61c}' | '\u{200e}' | '\u{200f}' }
 
-// A name could hold a terminal's escapes or a line break, so each of those becomes U+FFFD.
-pub fn printable(text: Str) -> Text {
+fn without(text: Str, is_dropped: fn(Char) -> Bool) -> Text {
+  claim if text.is_empty() { result.is_empty() }
+
   var kept = ""
   for char in text.chars {
-    if not is_direction_mark(char) { kept.push_char(char) }
+    if not is_dropped(char) { kept.push_char(char) }
   }
 
-  printf.replace_control_chars(kept)
+  kept
 }
+
+// A name could hold a terminal's escapes or a line break, so each of those becomes U+FFFD.
+pub fn printable(text: Str) -> Text {
+  printf.replace_control_chars(without(text, is_direction_mark))
+}
+
+fn visible(name: Str) -> Text { without(printable(name), unicode.is_default_ignorable) }
+
+// The report would show nothing for this name.
+pub fn is_blank(name: Str) -> Bool {
+  claim if name.is_empty() { result }
+
+  unicode.trim(visible(name)).is_empty()
+}
+
+// Names have the same key if they'd differ in the report only by case, spacing or what's invisible.
+pub fn key(name: Str) -> Text { unicode.name_key(unicode.words(visible(name)).join(" ")) }

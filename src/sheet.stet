@@ -7,6 +7,7 @@ import csv
 import unicode
 import ./fraction { Fraction }
 import ./market { Amount, Charity, Market, Skill }
+import ./naming
 import ./numerals { meaning, means }
 
 // Every row has a name and a budget before its cells for the skills.
@@ -57,7 +58,11 @@ spec fn Row.has_label(self, column: Int, label: [u8]) -> Bool {
 }
 
 spec fn Row.name_key(self, column: Int) -> Text {
-  if 0 <= column < @cells.size { unicode.name_key(@cells[column]) } else { "" }
+  if 0 <= column < @cells.size { naming.key(@cells[column]) } else { "" }
+}
+
+spec fn Row.has_name(self, column: Int) -> Bool {
+  @cell(column) != "" and not naming.is_blank(@cells[column])
 }
 
 spec fn are_valid_skills(header: Row, offer: Row) -> Bool {
@@ -65,7 +70,7 @@ spec fn are_valid_skills(header: Row, offer: Row) -> Bool {
     and offer.has_label(1, "")
     and offer.cells.size == header.cells.size
     and every column in first_skill_column..header.cells.size {
-      header.cell(column) != ""
+      header.has_name(column)
         and is_amount(offer.cell(column))
         and every earlier in first_skill_column..column {
           header.name_key(earlier) != header.name_key(column)
@@ -75,7 +80,7 @@ spec fn are_valid_skills(header: Row, offer: Row) -> Bool {
 
 spec fn is_valid_charity(row: Row) -> Bool {
   skills = row.cells.size - first_skill_column
-  row.cell(0) != ""
+  row.has_name(0)
     and is_amount(row.cell(1))
     and (every skill in 0..skills { meaning(row.for_skill(skill)) is not none })
     and (any skill in 0..skills { is_amount(row.for_skill(skill)) })
@@ -122,9 +127,17 @@ fn Row.check_width(self, header: Row) {
 }
 
 fn Row.name(self, column: Size, kind: Str, edit taken: Set<Text>) -> Text {
+  proved require column < @cells.size
+  claim succeeds == (@has_name(column) and not (old taken).has(@name_key(column)))
+  claim if succeeds {
+    result == @cell(column) and every key: Text {
+      taken.has(key) == ((old taken).has(key) or key == @name_key(column))
+    }
+  }
+
   name = @cells[column]
-  if name.is_empty() { fail @mistake("a {kind} has no name") }
-  if not taken.add(unicode.name_key(name)) { fail @mistake("the {kind} {name} is listed twice") }
+  if naming.is_blank(name) { fail @mistake("a {kind} has no name") }
+  if not taken.add(naming.key(name)) { fail @mistake("the {kind} {name} is listed twice") }
   name
 }
 
