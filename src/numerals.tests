@@ -1,3 +1,5 @@
+import tasks
+
 fn shown(text: Str) -> Text { show(parse(text) else panic("that's a number")) }
 
 test "a number whose decimals end is written as a decimal" {
@@ -26,4 +28,10 @@ test "anything else isn't a number" {
 test "what's written reads back as the same number" (numerator: u64, denominator: u16) {
   number = Fraction(Nat.from_u64(numerator), Nat.from_u64(u64(denominator) + 1))
   expect parse(show(number).cut(' ').0) == number
+}
+
+test "a tiny number is rounded promptly" {
+  zeros = "0".repeat(100_000)
+  text = tasks.isolated(limits: tasks.Limits { cpu: :total(5s) }, () => shown("1/3{zeros}"))
+  expect text == "1/3{zeros} (about 0.{zeros}333)"
 }
