@@ -109,3 +109,16 @@ test "a reader that goes away ends the tool with 141" with scenarios {
     expect process.wait_for_exit(1m) == 141
   })
 }
+
+// A test measures CPU time in steps, so the limit doesn't depend on the machine.
+test "one long number doesn't stall the report, whatever its form and wherever it is" {
+  (zeros, nines) = ("0".repeat(20_000), "9".repeat(20_000))
+  long = each("1{zeros}", "0.{zeros}1", "1/3{zeros}", "1.{zeros}1", nines, "0.{nines}", "1/{nines}")
+  (hours, budget, rating) = each((long, "5", "7"), ("3", long, "7"), ("3", "5", long))
+  output = tasks.isolated(
+    limits: tasks.Limits { cpu: :total(1s) },
+    () => report_for("charity,budget,a\nhours,,{hours}\nA,{budget},{rating}"),
+  )
+
+  expect output.count(" spends ") == 1
+}
