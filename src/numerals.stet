@@ -139,7 +139,10 @@ fn rounded_decimal(number: Fraction) -> Text {
   claim is_rounded_decimal(result, number)
 
   denominator = number.denominator.to_integer()
-  var places: Size = rounded_places
+
+  // At least this many places are needed, and counting up to it is very slow for a tiny number.
+  extra_digits = number.denominator.decimal().size - number.numerator.decimal().size
+  var places: Size = max(rounded_places, extra_digits)
   loop {
     invariant places >= 2 and power(10, places) >= 100
     decreases max(100 * number.below() - power(10, places), 0)
