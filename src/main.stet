@@ -37,6 +37,13 @@ fn report_for(text: Str) -> Text uses nothing {
   claim never panics except ["deep recursion"]
   claim succeeds == (sheet.read_rows(text) returns rows and sheet.is_valid(rows))
 
+  // It's the whole report, on just the market that the sheet describes.
+  claim if succeeds {
+    any report.write(market, _) returned written {
+      written == result and sheet.is_market_of(sheet.read_rows(text), market)
+    }
+  }
+
   market = sheet.read_market(text)
   report.write(market, auction.clear(market))
 }
