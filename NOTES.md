@@ -12,6 +12,14 @@
 - **Who gets what in a tie?** The prices are unique, but when several skills are equally good value
   there can be several ways to share the hours. The program prints one. It's always the same one for
   the same sheet, but it may change if rows or columns are reordered.
+- **Should names that merely look alike count as the same?** Two that use different letters don't,
+  such as a Latin and a Cyrillic "a", or the Turkish "IŞIK" and "Işık". A charity that's listed in
+  both ways gets two budgets. Refusing them would catch that, but could refuse two real names.
+- **Should more kinds of spreadsheet export be read?** Semicolons, encodings other than UTF-8, lines
+  that end in a lone CR, and an empty last column are each refused as a mistake. The alternative is to
+  guess what was meant.
+- **Should there be a limit on size?** There's none, so a huge sheet, or one of very long numbers, can
+  run for minutes with no sign of progress. A limit would refuse some valid sheets.
 
 ## Rules that must always hold
 1. Each charity spends exactly its budget.
@@ -23,10 +31,12 @@
 6. The numbers are exact. A rounded one is only ever shown beside the exact one, marked "about".
 7. The reason given for each skill that a charity didn't receive is true.
 8. Every valid sheet gets a report, and the same sheet always gets the same one.
+9. A name is spelled in one way throughout the report, and can't control the terminal.
 
 ## Other rules that a user would notice
 - An empty rating is a mistake, and isn't read as 0, since it may have been forgotten.
-- The sheet needs at least one skill and one charity. Only its first mistake is reported.
+- The sheet needs at least one skill and one charity. Only one mistake is reported. Bad UTF-8 or CSV
+  anywhere comes first. Then the skills are checked from left to right, and the charities in order.
 - Two skills, or two charities, can't have names that would differ in the report only by case, by the
   kind or number of spaces between words, or by invisible characters. A name must be visible.
 - The sheet is UTF-8 and separated by commas. Spaces around a cell, rows of empty cells, and the case

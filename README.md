@@ -34,10 +34,14 @@ written as `12`, `7.5` or `25/3`. The report begins:
       No carpentry: rated 3, it gives only 0.675 per point. Its price would have to fall to 5/3 (about 1.67).
 
 Only a number marked "about" is rounded. The exit code is 1 for a mistake in the sheet, 2 for a wrong
-argument or a file that can't be read, and 3 if the report can't be written.
+argument or a file that can't be read, and 3 if the report can't be written. If its reader closes the
+pipe early, as `head` does, it ends quietly with 141.
 
-There's no limit on size. A market of 200 charities and 20 skills takes under a second, one of 1,000
-and 30 about 4 seconds, and one of 3,000 and 40 about 40 seconds.
+There's no limit on size. With whole numbers up to 1,000, a market of 200 charities and 20 skills
+takes under a second, one of 1,000 and 30 about 5 seconds, and one of 3,000 and 40 under a minute.
+Longer numbers make the exact prices longer. At 1,000 and 30, ratings of 16 digits take about 30
+seconds and give a 58 MB report, and budgets that are fractions with many different denominators
+take more than a minute.
 
 ## How far you can trust it
 
@@ -69,13 +73,16 @@ The proofs start at a sheet's cells, and stop where the numbers are put into the
   The value marked "about" is then correctly rounded, to at least two places and three digits.
 
 **Proved** of the command (src/main.stet):
-- Every valid sheet gets a report, unless the input can't be read or the output can't be written.
-- What's printed depends only on the sheet, so the same sheet gets the same hours, even in a tie.
+- Every sheet that splits into valid cells gets a report, unless the input can't be read or the
+  output can't be written. It's written from just that sheet's market, and is printed whole.
+- What's printed depends only on the text that was read, so the same sheet gets the same hours, even
+  in a tie.
 
 The proofs take Stet's own libraries at their word. They don't cover how long a run takes, or running
 out of memory, or out of stack in the library that multiplies and divides long numbers.
 
-**Only tested:** the command line, splitting the CSV text into trimmed cells, which names count as the
-same, the messages about mistakes, and the report's words and layout, including which number goes
-where. test/audit.py reads the printed reports of hundreds of generated markets, and checks every
-number in them against the rules, with arithmetic of its own.
+**Only tested:** the command line, reading the input, splitting the CSV text into trimmed cells, which
+names count as blank or the same, how names are printed, the messages about mistakes, and the report's
+words and layout, including that it covers every charity and skill, and which number goes where.
+test/audit.py reads the printed reports of hundreds of generated markets, and checks every number in
+them against the rules, with arithmetic of its own.
