@@ -1,8 +1,13 @@
-// The command: reads a sheet, clears its market and prints the report.
+// The command: reads a sheet, clears its market and prints the report or the bookings.
 import cli
 import io
 import system
 import ./auction
+import ./booking
+import ./booking_report
+import ./market { Amount }
+import ./naming
+import ./numerals
 import ./report
 import ./sheet
 
@@ -15,9 +20,30 @@ import ./sheet
 //     hours,,40,30,20
 //     Food Bank,100,2,6,3
 //     Animal Shelter,80,1,0,9
-data Options { file: cli.FileOrDash? }
+//
+// With --book, it rounds each charity's hours up or down to whole slots, so that every wanted hour
+// is still booked once. A slot's length is written as in the sheet, such as 2, 1.5 or 1/3.
+data Options {
+  file: cli.FileOrDash?,
+  book: Slot?,  // print bookings in slots of this many hours, in place of the report
+}
 
-Options is cli.Cli { file as "FILE" }
+Options is cli.Cli { file as "FILE", book as "--book HOURS" }
+
+data Slot { hours: Amount }
+
+Slot is Shown {
+  fn text(self) -> Text { "{@hours.numerator}/{@hours.denominator}" }
+}
+
+Slot is FromText {
+  misfit = "must be a number above 0, such as 2, 1.5 or 1/3"
+
+  fn read(text: Str) -> Slot? { Slot { hours: try Amount.of(try numerals.parse(text)) } }
+}
+
+// A wanted skill's hours aren't a whole number of slots.
+data Uneven { message: Text }
 
 table Failure | exit_code: u8 {
   bad_sheet   | 1
@@ -48,11 +74,29 @@ fn report_for(text: Str) -> Text uses nothing {
   report.write(market, auction.clear(market))
 }
 
-fn print_report(file: cli.FileOrDash?) -> u8 {
-  // What's printed depends on nothing but the sheet, so a tie is always settled in the same way.
+fn bookings_for(text: Str, slot: Amount) -> Text uses nothing {
+  market = sheet.read_market(text)
+  if booking.first_uneven_skill(market, slot) is some(at) {
+    name = naming.printable(market.skills[at].name)
+    hours = report.with_unit(market.skills[at].hours, "hour")
+    length = report.with_unit(slot, "hour")
+    fail Uneven { message: "{name} has {hours}, which isn't a whole number of slots of {length}" }
+  }
+
+  outcome = auction.clear(market)
+  booking_report.write(market, outcome, booking.book(outcome, slot))
+}
+
+fn output_for(text: Str, book: Slot?) -> Text uses nothing {
+  if book is some(slot) { bookings_for(text, slot.hours) } else { report_for(text) }
+}
+
+fn print_report(file: cli.FileOrDash?, book: Slot?) -> u8 {
+  // What's printed depends on nothing but the sheet and the options, so a tie is always settled in
+  // the same way.
   claim if result == 0 {
     any read_input(from) returned input {
-      from == file and input.utf8() is some(text) and io.printed() == report_for(text)
+      from == file and input.utf8() is some(text) and io.printed() == output_for(text, book)
     }
   }
 
@@ -60,7 +104,7 @@ fn print_report(file: cli.FileOrDash?) -> u8 {
   claim match result {
     0 => true
     1 => any read_input(_) returned input {
-      input.utf8() is none or (input.utf8() is some(text) and report_for(text) fails)
+      input.utf8() is none or (input.utf8() is some(text) and output_for(text, book) fails)
     }
     2 => read_input failed _
     else => result == 3 and io.with_stdout failed _
@@ -71,8 +115,11 @@ fn print_report(file: cli.FileOrDash?) -> u8 {
 
   input = read_input(file) catch e { return Failure.unreadable.report("{e}") }
   text = input.utf8() else return Failure.bad_sheet.report("the sheet must be CSV text in UTF-8")
-  output = report_for(text) catch mistake {
-    return Failure.bad_sheet.report("line {mistake.line}: {mistake.message}")
+  output = output_for(text, book) catch e {
+    return match e {
+      sheet.Mistake(mistake) => Failure.bad_sheet.report("line {mistake.line}: {mistake.message}")
+      Uneven(uneven) => Failure.bad_sheet.report(uneven.message)
+    }
   }
 
   io.with_stdout(add => add(output)) catch e {
@@ -84,5 +131,5 @@ fn print_report(file: cli.FileOrDash?) -> u8 {
 
 fn main() -> u8 {
   options = cli.read<Options>("volunteer-market") catch e { return cli.report(e) }
-  print_report(options.file)
+  print_report(options.file, options.book)
 }

@@ -8,7 +8,7 @@ import ./naming
 import ./numerals { show }
 import ./reasons { Reason }
 
-fn with_unit(number: Fraction, unit: Str) -> Text {
+pub fn with_unit(number: Fraction, unit: Str) -> Text {
   is_one = number == Fraction.whole(fraction.one())
   "{show(number)} {unit}{if is_one { "" } else { "s" }}"
 }

@@ -1,0 +1,50 @@
+// Writes the bookings for people to read.
+import ./booking { Bookings }
+import ./clearing { Outcome }
+import ./fraction { Fraction }
+import ./market { Market }
+import ./naming
+import ./numerals { show }
+import ./report { with_unit }
+
+fn skill_block(market: Market, outcome: Outcome, bookings: Bookings, skill: Size) -> Text {
+  name = naming.printable(market.skills[skill].name)
+  if outcome.prices[skill].is_zero() { return "{name}: nobody wants it.\n" }
+  slots = market.skills[skill].hours.div(bookings.slot)
+  var block = "{name}, in {with_unit(slots, "slot")} of {with_unit(bookings.slot, "hour")}:\n"
+  for at, charity in market.charities {
+    if outcome.hours[at][skill].is_zero() { continue }
+    hours = with_unit(bookings.hours_of(at, skill), "hour")
+    share = show(outcome.hours_of(at, skill))
+    block += "  {naming.printable(charity.name)}: {hours}, for a share of {share}.\n"
+  }
+
+  block
+}
+
+fn against_budget(points: Fraction, budget: Fraction) -> Text {
+  if points.is_below(budget) { return "{show(budget.sub(points))} under its budget" }
+  if budget.is_below(points) { return "{show(points.sub(budget))} over its budget" }
+  "exactly its budget"
+}
+
+fn charity_line(market: Market, outcome: Outcome, bookings: Bookings, charity: Size) -> Text {
+  buyer = market.charities[charity]
+  hours = with_unit(bookings.total_hours(charity), "hour")
+  points = bookings.points(outcome, charity)
+  cost = "{with_unit(points, "point")}: {against_budget(points, buyer.budget)}"
+  "{naming.printable(buyer.name)} books {hours}, for {cost}.\n"
+}
+
+pub fn write(market: Market, outcome: Outcome, bookings: Bookings) -> Text {
+  var output = ""
+  for skill in 0..market.skills.size {
+    output += "{skill_block(market, outcome, bookings, skill)}\n"
+  }
+
+  for charity in 0..market.charities.size {
+    output += charity_line(market, outcome, bookings, charity)
+  }
+
+  output
+}
