@@ -1,4 +1,4 @@
-// Writes the bookings for people to read.
+// Writes the bookings for people to read, or as CSV.
 import ./booking { Bookings }
 import ./clearing { Outcome }
 import ./fraction { Fraction }
@@ -44,6 +44,25 @@ pub fn write(market: Market, outcome: Outcome, bookings: Bookings) -> Text {
 
   for charity in 0..market.charities.size {
     output += charity_line(market, outcome, bookings, charity)
+  }
+
+  output
+}
+
+fn csv_cell(name: Str) -> Text {
+  printed = naming.printable(name)
+  if printed.has(',') or printed.has('"') { "\"{printed.replace("\"", "\"\"")}\"" } else { printed }
+}
+
+pub fn write_csv(market: Market, bookings: Bookings) -> Text {
+  var output = "charity,skill,slots,hours\n"
+  for charity, row in bookings.slots {
+    for skill, slots in row {
+      if slots.is_zero() { continue }
+      names = "{csv_cell(market.charities[charity].name)},{csv_cell(market.skills[skill].name)}"
+      hours = numerals.show_bare(bookings.hours_of(charity, skill))
+      output += "{names},{slots.decimal()},{hours}\n"
+    }
   }
 
   output

@@ -26,7 +26,8 @@ import ./sheet
 data Options {
   file: cli.FileOrDash?,
   book: Slot?,  // print bookings in slots of this many hours, in place of the report
-}
+  csv: Bool,    // with --book, print only a CSV row for each booking: charity,skill,slots,hours
+} where book is not none or not csv, "--csv needs --book"
 
 Options is cli.Cli { file as "FILE", book as "--book HOURS" }
 
@@ -74,7 +75,7 @@ fn report_for(text: Str) -> Text uses nothing {
   report.write(market, auction.clear(market))
 }
 
-fn bookings_for(text: Str, slot: Amount) -> Text uses nothing {
+fn bookings_for(text: Str, slot: Amount, is_csv: Bool) -> Text uses nothing {
   market = sheet.read_market(text)
   if booking.first_uneven_skill(market, slot) is some(at) {
     name = naming.printable(market.skills[at].name)
@@ -84,19 +85,21 @@ fn bookings_for(text: Str, slot: Amount) -> Text uses nothing {
   }
 
   outcome = auction.clear(market)
-  booking_report.write(market, outcome, booking.book(outcome, slot))
+  bookings = booking.book(outcome, slot)
+  if is_csv { return booking_report.write_csv(market, bookings) }
+  booking_report.write(market, outcome, bookings)
 }
 
-fn output_for(text: Str, book: Slot?) -> Text uses nothing {
-  if book is some(slot) { bookings_for(text, slot.hours) } else { report_for(text) }
+fn output_for(text: Str, book: Slot?, is_csv: Bool) -> Text uses nothing {
+  if book is some(slot) { bookings_for(text, slot.hours, is_csv) } else { report_for(text) }
 }
 
-fn print_report(file: cli.FileOrDash?, book: Slot?) -> u8 {
+fn print_report(file: cli.FileOrDash?, book: Slot?, is_csv: Bool) -> u8 {
   // What's printed depends on nothing but the sheet and the options, so a tie is always settled in
   // the same way.
   claim if result == 0 {
     any read_input(from) returned input {
-      from == file and input.utf8() is some(text) and io.printed() == output_for(text, book)
+      from == file and input.utf8() is some(text) and io.printed() == output_for(text, book, is_csv)
     }
   }
 
@@ -104,7 +107,7 @@ fn print_report(file: cli.FileOrDash?, book: Slot?) -> u8 {
   claim match result {
     0 => true
     1 => any read_input(_) returned input {
-      input.utf8() is none or (input.utf8() is some(text) and output_for(text, book) fails)
+      input.utf8() is none or (input.utf8() is some(text) and output_for(text, book, is_csv) fails)
     }
     2 => read_input failed _
     else => result == 3 and io.with_stdout failed _
@@ -115,7 +118,7 @@ fn print_report(file: cli.FileOrDash?, book: Slot?) -> u8 {
 
   input = read_input(file) catch e { return Failure.unreadable.report("{e}") }
   text = input.utf8() else return Failure.bad_sheet.report("the sheet must be CSV text in UTF-8")
-  output = output_for(text, book) catch e {
+  output = output_for(text, book, is_csv) catch e {
     return match e {
       sheet.Mistake(mistake) => Failure.bad_sheet.report("line {mistake.line}: {mistake.message}")
       Uneven(uneven) => Failure.bad_sheet.report(uneven.message)
@@ -131,5 +134,5 @@ fn print_report(file: cli.FileOrDash?, book: Slot?) -> u8 {
 
 fn main() -> u8 {
   options = cli.read<Options>("volunteer-market") catch e { return cli.report(e) }
-  print_report(options.file, options.book)
+  print_report(options.file, options.book, options.csv)
 }

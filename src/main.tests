@@ -269,7 +269,9 @@ test "a slot's length has to be a number above 0" with scenarios {
 
 test "the bookings spell names as the report does" {
   input = "charity,budget,a\u{1b}\u{200f},b\u{1b}\nhours,,1,1\n\"B\nC\u{200f}\",1,1,0"
-  expect bookings_for(input, fraction.Fraction.whole(fraction.one())).lines() == [
+  hour = fraction.Fraction.whole(fraction.one())
+  expect bookings_for(input, hour, is_csv: true).lines()[1..] == ["B\u{fffd}C,a\u{fffd},1,1"]
+  expect bookings_for(input, hour, is_csv: false).lines() == [
     "a\u{fffd}, in 1 slot of 1 hour:",
     "  B\u{fffd}C: 1 hour, for a share of 1.",
     "",
@@ -277,4 +279,38 @@ test "the bookings spell names as the report does" {
     "",
     "B\u{fffd}C books 1 hour, for 1 point: exactly its budget.",
   ]
+}
+
+test "--csv prints each booking above 0, and quotes just the names that need it" with scenarios {
+  input = [
+    `charity,budget,"design, web",legal`,
+    `hours,,2,1`,
+    `"The ""Ark""",50,1,0`,
+    `Library,2,1,0`,
+    `"Mind, Body",38,1,1`,
+  ]
+  rows = [
+    `charity,skill,slots,hours`,
+    `"The ""Ark""","design, web",5,5/3`,
+    `"Mind, Body","design, web",1,1/3`,
+    `"Mind, Body",legal,3,1`,
+  ]
+  with_tool(() => {
+    expect run_command("--book 1/3 --csv", input: input.join("\n"))
+      == CommandResult { stdout: "{rows.join("\n")}\n" }
+  })
+}
+
+test "--csv prints no header if it fails" with scenarios {
+  with_tool(() => {
+    expect run_command("--csv in.csv") == failure(2, "--csv needs --book (see --help)")
+    expect run_command("--csv --book 2 in.csv")
+      == failure(1, "design has 3 hours, which isn't a whole number of slots of 2 hours")
+  })
+}
+
+test "the help explains the options" with scenarios {
+  with_tool(() => {
+    expect run_command("--help").stdout.contains(each("--book HOURS  print bookings", "--csv  "))
+  })
 }

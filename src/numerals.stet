@@ -174,3 +174,19 @@ pub fn show(number: Fraction) -> Text {
 
   "{number.numerator.decimal()}/{number.denominator.decimal()} (about {rounded_decimal(number)})"
 }
+
+// Writes a number with no rounded value beside it, as in "12", "7.5" or "25/3".
+pub fn show_bare(number: Fraction) -> Text {
+  claim if decimals_end(number) {
+    is_exact_decimal(result, number)
+  } else {
+    result == decimal(number.above()) + "/" + decimal(number.below())
+  }
+
+  if exact_decimal(number) is some(exact) {
+    proof ends_if_written(exact, number)
+    return exact
+  }
+
+  "{number.numerator.decimal()}/{number.denominator.decimal()}"
+}

@@ -28,6 +28,7 @@ test "anything else isn't a number" {
 test "what's written reads back as the same number" (numerator: u64, denominator: u16) {
   number = Fraction(Nat.from_u64(numerator), Nat.from_u64(u64(denominator) + 1))
   expect parse(show(number).cut(' ').0) == number
+  expect show_bare(number) == show(number).cut(' ').0
 }
 
 test "a tiny number is rounded promptly" {
