@@ -1,4 +1,5 @@
 import random
+import tasks
 import ./numerals
 import ./sheet
 
@@ -81,4 +82,27 @@ test "agrees with a plain model" (seed: u64, charities: Charities, skills: Skill
   var slots = shares.map(row => row.map(share => share / whole))
   expect model(whole, shares, edit slots, uneven)
   expect booked(whole, shares) == slots
+}
+
+// A test measures CPU time in steps, so the limit doesn't depend on the machine. Each charity
+// shares a skill with the next, so a change to one booking can reach them all.
+test "1,000 charities and 30 skills are booked promptly, however short the slot" {
+  hours = List.filled_by(1000, charity => List.filled_by(30, skill => {
+    Nat.from_u64(if skill == charity % 30 or skill == (charity + 1) % 30 { 1 } else { 0 })
+  }))
+
+  var outcome = Outcome {
+    denominator: Nat.from_u64(3),
+    prices: List.filled(30, fraction.one()),
+    hours,
+  }
+
+  for skill in 0..30 {
+    given = hours.count(row => not row[skill].is_zero())
+    outcome.hours[skill][skill] = Nat.from_u64(u64(1 + (-given).floor_mod(3)))
+  }
+
+  slot = slot_of(each("1", "0.{"0".repeat(100)}1"))
+  bookings = tasks.isolated(limits: tasks.Limits { cpu: :total(1s) }, () => book(outcome, slot))
+  expect bookings.slots.size == 1000
 }

@@ -1,14 +1,16 @@
 #!/usr/bin/env python3
 """Runs the built program on generated sheets, and audits what it prints against the spec's rules.
 
-It shares no code with the program, and reads only the printed report, so it also covers reading the
-sheet and writing the numbers.
+It shares no code with the program, and reads only the printed report and bookings, so it also covers
+reading the sheet and writing the numbers.
 """
+import itertools
 import math
 import os
 import random
 import re
 import subprocess
+from collections import Counter
 from fractions import Fraction
 
 NUMBER = r"([\d./]+(?: \(about [\d.]+\))?)"
@@ -19,6 +21,9 @@ HEADING = re.compile(rf"c(\d+) spends {NUMBER} (points?), at {NUMBER} usefulness
 PURCHASE = re.compile(rf"  {NUMBER} (hours?) of s(\d+), for {NUMBER} (points?)\.")
 EXPLANATION = re.compile(rf"  No s(\d+): rated {NUMBER}, (.*)")
 WORSE = re.compile(rf"it gives only {NUMBER} per point\. Its price would have to fall to {NUMBER}\.")
+BLOCK = re.compile(rf"s(\d+), in (\d+) (slots?) of {NUMBER} (hours?):")
+BOOKING = re.compile(rf"  c(\d+): {NUMBER} (hours?), for a share of {NUMBER}\.")
+TOTAL = re.compile(rf"c(\d+) books {NUMBER} (hours?), for {NUMBER} (points?): (.*) its budget\.")
 
 
 def decimal_places(number):
@@ -59,7 +64,7 @@ def spell(rng, number):
     return f"{digits[:-places]}.{digits[-places:]}" if places else digits
 
 
-def run(rng, hours, budgets, ratings):
+def run(rng, hours, budgets, ratings, *options):
     def cells(numbers):
         return [spell(rng, number) for number in numbers]
 
@@ -68,7 +73,7 @@ def run(rng, hours, budgets, ratings):
     rows += [[f"c{at}", *cells([budget, *ratings[at]])] for at, budget in enumerate(budgets)]
     sheet = "".join(",".join(row) + "\n" for row in rows)
     return subprocess.run(
-        [os.environ["PROGRAM"]], input=sheet, text=True, stdout=subprocess.PIPE, check=True
+        [os.environ["PROGRAM"], *options], input=sheet, text=True, stdout=subprocess.PIPE, check=True
     ).stdout
 
 
@@ -130,6 +135,75 @@ def audit(rng, hours, budgets, ratings):
     return prices
 
 
+def keeps_rules(slots, shares):
+    """Both are by charity and skill, and are counted in slots."""
+    by_charity, by_skill = Counter(), Counter()
+    for (charity, skill), share in shares.items():
+        change = slots[charity, skill] - share
+        if abs(change) >= 1:
+            return False
+        by_charity[charity] += change
+        by_skill[skill] += change
+    return not any(by_skill.values()) and all(abs(change) < 1 for change in by_charity.values())
+
+
+def preferred_slots(shares):
+    """Tries every way of rounding, in the order of preference."""
+    cells = sorted(shares, key=lambda cell: (-(shares[cell] % 1), cell))
+    ways = [sorted({math.ceil(shares[cell]), math.floor(shares[cell])})[::-1] for cell in cells]
+    tries = (dict(zip(cells, counts)) for counts in itertools.product(*ways))
+    return next(slots for slots in tries if keeps_rules(slots, shares))
+
+
+def read_blocks(blocks, hours, prices, shares, slot):
+    """Returns the slots that are booked, and a CSV row for each booking above 0."""
+    slots, rows = {}, {}
+    assert len(blocks) == len(hours)
+    for skill, block in enumerate(blocks):
+        if not prices[skill]:
+            assert block == f"s{skill}: nobody wants it."
+            continue
+        heading, *lines = block.split("\n")
+        found = BLOCK.fullmatch(heading)
+        assert int(found[1]) == skill and read_with_unit(found[4], found[5]) == slot
+        assert read_with_unit(found[2], found[3]) * slot == hours[skill]
+        for line, cell in zip(lines, sorted(cell for cell in shares if cell[1] == skill), strict=True):
+            found = BOOKING.fullmatch(line)
+            assert int(found[1]) == cell[0] and read(found[4]) == shares[cell] * slot
+            slots[cell] = read_with_unit(found[2], found[3]) / slot
+            assert slots[cell].denominator == 1
+            if slots[cell]:
+                rows[cell] = f"c{cell[0]},s{skill},{slots[cell]},{found[2].split()[0]}\n"
+    return slots, [rows[cell] for cell in sorted(rows)]
+
+
+def audit_bookings(rng, counts, budgets, ratings, slot):
+    """Each skill has that count of slots on offer."""
+    hours = [count * slot for count in counts]
+    table, *sections = run(rng, hours, budgets, ratings).split("\n\n")
+    prices = [read(PRICE.fullmatch(line)[3]) for line in table.splitlines()[1:]]
+    shares = {
+        (at, int(found[3])): read(found[1]) / slot
+        for at, section in enumerate(sections)
+        for found in PURCHASE.finditer(section)
+    }
+    *blocks, totals = run(rng, hours, budgets, ratings, "--book", spell(rng, slot)).split("\n\n")
+    slots, rows = read_blocks(blocks, hours, prices, shares, slot)
+    assert keeps_rules(slots, shares)
+    assert len(shares) > 14 or slots == preferred_slots(shares)
+    for line, (at, budget) in zip(totals.splitlines(), enumerate(budgets), strict=True):
+        booked = [slots.get((at, skill), 0) * slot for skill in range(len(hours))]
+        points = sum(amount * price for amount, price in zip(booked, prices))
+        found = TOTAL.fullmatch(line)
+        assert int(found[1]) == at and read_with_unit(found[2], found[3]) == sum(booked)
+        assert read_with_unit(found[4], found[5]) == points
+        difference, _, side = found[6].rpartition(" ")
+        assert side == ("under" if points < budget else "over" if points > budget else "exactly")
+        assert read(difference) == abs(points - budget) if points != budget else not difference
+    csv = run(rng, hours, budgets, ratings, "--csv", "--book", spell(rng, slot))
+    assert csv == "charity,skill,slots,hours\n" + "".join(rows)
+
+
 def generate(rng, charities, skills, top, denominators=(1, 1, 1, 2, 3)):
     def number(low):
         return Fraction(rng.randint(low, top), rng.choice(denominators))
@@ -155,6 +229,18 @@ def main():
     audit(rng, *generate(rng, 1000, 20, 1000))
     audit(rng, *generate(rng, 20, 100, 100))
     audit(rng, [7] * 20, [3] * 500, [list(range(20))] * 500)
+
+    for _ in range(400):
+        _, budgets, ratings = generate(rng, rng.randint(1, 7), rng.randint(1, 7), rng.choice([1, 2, 10]))
+        most = rng.choice([2, 10, 10**30])
+        slot = Fraction(rng.choice([1, 2, 7]), rng.choice([1, 1, 3, 4, 10**30]))
+        audit_bookings(rng, [rng.randint(1, most) for _ in ratings[0]], budgets, ratings, slot)
+
+    # The size that bookings have to be quick at, with a tiny slot, and then with many ties.
+    _, budgets, ratings = generate(rng, 1000, 30, 1000, [1])
+    counts = [rng.randint(1, 1000) * 10**30 for _ in range(30)]
+    audit_bookings(rng, counts, budgets, ratings, Fraction(1, 10**30))
+    audit_bookings(rng, [17] * 30, [3] * 1000, [[1] * 30] * 1000, Fraction(2))
 
 
 if __name__ == "__main__":
