@@ -6,7 +6,11 @@
 // Paths first give each line the number that it needs. Then each cell in turn goes up if a path
 // leads from its column back to its row, and is closed to later paths.
 import big { Nat }
+import ./clearing { item }
 import ./fraction { Positive }
+import ./lemmas
+
+part proofs/rounding
 
 pub data Cell { row: Size, column: Size }
 
@@ -14,21 +18,133 @@ pub data Cell { row: Size, column: Size }
 pub data Table { whole: Positive, columns: Size, parts: List<List<Nat>> }
   where every row in parts { row.size == columns }
 
+pub spec fn Table.part(self, row: Int, column: Int) -> Int {
+  claim result >= 0
+
+  if 0 <= row < @parts.size { item(@parts[row], column) } else { 0 }
+}
+
+pub spec fn Table.row_total(self, row: Int) -> Int {
+  range_list(0, @columns).sum(column => @part(row, column))
+}
+
+pub spec fn Table.column_total(self, column: Int) -> Int {
+  range_list(0, @parts.size).sum(row => @part(row, column))
+}
+
+// Every part is less than 1, and every line adds up to a whole number.
+pub spec fn Table.is_valid(self) -> Bool {
+  whole = @whole.value()
+  (every row in 0..@parts.size {
+    every column in 0..@columns { @part(row, column) < whole }
+  })
+    and (every row in 0..@parts.size { @row_total(row) % whole == 0 })
+    and (every column in 0..@columns { @column_total(column) % whole == 0 })
+}
+
+pub spec fn Table.has_cell(self, cell: Cell) -> Bool {
+  cell.row < @parts.size and cell.column < @columns
+}
+
+// The order has each cell that isn't 0, once, and no other.
+pub spec fn Table.is_listed_by(self, order: [Cell]) -> Bool {
+  (every cell in order { @has_cell(cell) and @part(cell.row, cell.column) > 0 })
+    and (every at in 0..order.size {
+      every earlier in 0..at { order[earlier] != order[at] }
+    })
+    and every row in 0..@parts.size {
+      every column in 0..@columns {
+        if @part(row, column) > 0 { lists(order, row, column) }
+      }
+    }
+}
+
+pub spec fn lists(cells: [Cell], row: Int, column: Int) -> Bool {
+  any cell in cells { cell.row == row and cell.column == column }
+}
+
+// It's 1 if the cell is marked, and otherwise 0.
+pub spec fn mark(marks: [List<Bool>], row: Int, column: Int) -> Int {
+  claim 0 <= result <= 1
+
+  if 0 <= row < marks.size and 0 <= column < marks[row].size and marks[row][column] { 1 } else { 0 }
+}
+
+pub spec fn in_row(marks: [List<Bool>], columns: Int, row: Int) -> Int {
+  range_list(0, columns).sum(column => mark(marks, row, column))
+}
+
+pub spec fn in_column(marks: [List<Bool>], rows: Int, column: Int) -> Int {
+  range_list(0, rows).sum(row => mark(marks, row, column))
+}
+
+// No 0 is rounded up, and every line keeps its total.
+pub spec fn Table.is_rounded_by(self, is_up: [List<Bool>]) -> Bool {
+  (rows, whole) = (@parts.size, @whole.value())
+  (every row in 0..rows {
+    every column in 0..@columns { mark(is_up, row, column) <= @part(row, column) }
+  })
+    and (every row in 0..rows { in_row(is_up, @columns, row) * whole == @row_total(row) })
+    and every column in 0..@columns {
+      in_column(is_up, rows, column) * whole == @column_total(column)
+    }
+}
+
+pub spec data Rival { is_up: List<List<Bool>> }
+
+pub spec fn agree(a: [List<Bool>], b: [List<Bool>], order: [Cell], count: Int) -> Bool {
+  every at, cell in order {
+    if at < count {
+      mark(a, cell.row, cell.column) == mark(b, cell.row, cell.column)
+    }
+  }
+}
+
+// The cell at this position goes up if any rounding has it up after the same earlier choices.
+pub spec fn Table.is_up_if_it_can(self, is_up: [List<Bool>], order: [Cell], at: Int) -> Bool {
+  opaque
+  0 <= at < order.size and every rival: Rival {
+    if @is_rounded_by(rival.is_up) and agree(rival.is_up, is_up, order, at) {
+      mark(rival.is_up, order[at].row, order[at].column)
+        <= mark(is_up, order[at].row, order[at].column)
+    }
+  }
+}
+
 // Lines are numbered with the rows first.
 type Grid {
   is_up: List<List<Bool>>,
   is_open: List<List<Bool>>,    // The cell may still be flipped.
   crossings: List<List<Size>>,  // for each line, those that it meets in a cell that was ever open
 }
+  claim @is_open.size == @is_up.size <= @crossings.size
+  claim every row in @is_up { row.size == @crossings.size - @is_up.size }
+  claim every row in @is_open { row.size == @crossings.size - @is_up.size }
+  claim are_crossings(@crossings, @is_open)
 
 // How a search came to a line.
 type Step { previous: Size, distance: Size }
 
 fn Grid.new(table: Table, open_cells: [Cell]) -> Grid {
+  proved require table.is_listed_by(open_cells)
+  claim result.is_open_for(table)
+  claim every row in 0..result.rows() {
+    every column in 0..result.columns() { mark(result.is_up, row, column) == 0 }
+  }
+
   rows = table.parts.size
   is_up = List.filled(rows, List.filled(table.columns, false))
   var is_open = copy is_up, crossings = List.filled(rows + table.columns, List<Size>())
-  for cell in open_cells {
+  for done, cell in open_cells {
+    invariant is_open.size == rows and crossings.size == rows + table.columns
+    invariant every row in is_open { row.size == table.columns }
+    invariant are_crossings(crossings, is_open)
+    invariant every row in 0..rows {
+      every column in 0..table.columns {
+        (mark(is_open, row, column) == 1) == lists(open_cells[..done], row, column)
+      }
+    }
+
     is_open[cell.row][cell.column] = true
     crossings[cell.row].push(rows + cell.column)
     crossings[rows + cell.column].push(cell.row)
@@ -40,22 +156,48 @@ fn Grid.new(table: Table, open_cells: [Cell]) -> Grid {
 fn Grid.line_of_column(self, column: Size) -> Size { @is_up.size + column }
 
 fn Grid.cell_between(self, line: Size, other: Size) -> Cell {
+  proved require cross(@rows(), @crossings.size, line, other)
+
   Cell { row: min(line, other), column: max(line, other) - @is_up.size }
 }
 
 // A path can go straight from one line to the other.
 fn Grid.leads(self, from: Size, to: Size) -> Bool {
+  proved require cross(@rows(), @crossings.size, from, to)
+  claim result == @is_step(from, to)
+
   cell = @cell_between(from, to)
   @is_open[cell.row][cell.column] and @is_up[cell.row][cell.column] == (from > to)
 }
 
 // Returns a step for each line that a path from `start` can reach.
 fn Grid.search(self, start: Size) -> List<Step?> {
+  proved require start < @crossings.size
+  claim @are_paths(result, start) and @is_closed(result)
+
   var steps = List<Step?>.filled(@crossings.size, none), pending: List<Size> = [start]
   steps[start] = Step { previous: start, distance: 0 }
   while pending.pop() is some(line) {
+    invariant @are_paths(steps, start) and is_near(steps)
+    invariant every waiting in pending { distance_to(steps, waiting) >= 0 }
+    invariant every from in 0..steps.size { pending.has(Size(from)) or @is_searched(steps, from) }
+    decreases unreached(steps) + pending.size
+
+    spec left = unreached(steps) + pending.size
     distance = (steps[line] else panic("a pending line has been reached")).distance + 1
-    for next in @crossings[line] {
+    for done, next in @crossings[line] {
+      invariant @are_paths(steps, start) and is_near(steps)
+      invariant distance_to(steps, line) == distance - 1
+      invariant unreached(steps) + pending.size == left
+      invariant every waiting in pending { distance_to(steps, waiting) >= 0 }
+      invariant every from in 0..steps.size {
+        from == line or pending.has(Size(from)) or @is_searched(steps, from)
+      }
+
+      invariant every to in @crossings[line][..done] {
+        if @is_step(line, to) { distance_to(steps, to) >= 0 }
+      }
+
       if steps[next] is none and @leads(line, next) {
         steps[next] = Step { previous: line, distance }
         pending.push(next)
@@ -66,63 +208,165 @@ fn Grid.search(self, start: Size) -> List<Step?> {
   steps
 }
 
-fn Grid.flip_path(edit self, steps: [Step?], end: Size) {
+fn Grid.flip_path(edit self, steps: [Step?], start: Size, end: Size) {
+  proved require @are_paths(steps, start) and distance_to(steps, end) >= 0
+  claim @is_flip_of(old self, start, end)
+
   var line = end
-  while steps[line] is some(step) and step.distance > 0 {
+  while line != start {
+    invariant distance_to(steps, line) >= 0 and @is_flip_of(old self, line, end)
+    invariant @is_same_within(old self, steps, distance_to(steps, line))
+    decreases distance_to(steps, line)
+
+    step = steps[line] else panic("a path leads to the line")
+    spec before = self
     cell = @cell_between(step.previous, line)
     @is_up[cell.row][cell.column] = step.previous < line
+    proof one_mark_changes(before.is_up, @is_up, @rows(), @columns(), cell.row, cell.column)
     line = step.previous
   }
 }
 
 // Rounds up one more cell in the row, and one more in a column that lacks one.
-fn Grid.add_to_row(edit self, row: Size, edit lacking: List<Size>) {
+fn Grid.add_to_row(edit self, row: Size, edit lacking: List<Size>, table: ProofOnly<Table>) {
+  proved require table.is_valid() and @is_filling(table, lacking) and row < @rows()
+  proved require (in_row(@is_up, @columns(), row) + 1) * table.whole.value() <= table.row_total(row)
+  claim @is_filling(table, lacking)
+  claim every other in 0..@rows() {
+    in_row(@is_up, @columns(), other)
+      == in_row(old @is_up, @columns(), other) + one_if(other == row)
+  }
+
   steps = @search(row)
   for column in 0..lacking.size {
+    invariant every earlier in 0..column {
+      lacking[earlier] == 0 or distance_to(steps, @rows() + earlier) < 0
+    }
+
     end = @line_of_column(column)
     if lacking[column] > 0 and steps[end] is not none {
-      @flip_path(steps, end)
+      @flip_path(steps, row, end)
       lacking[column] -= 1
       return
     }
   }
 
+  proof @finds_a_column(table, lacking, steps, row)
   panic("a table with whole totals can always be rounded")
 }
 
 // Rounds a cell up if the open ones can make up for that, and closes it either way.
-fn Grid.settle(edit self, cell: Cell) {
+fn Grid.settle(edit self, cell: Cell, table: ProofOnly<Table>) {
+  proved require @fits(table) and table.is_rounded_by(@is_up)
+  proved require mark(@is_open, cell.row, cell.column) == 1
+  claim @fits(table) and table.is_rounded_by(@is_up)
+  claim @has_closed(old self, cell)
+  claim every rival: Rival {
+    if table.is_rounded_by(rival.is_up) and (old self).is_kept_by(rival.is_up) {
+      mark(rival.is_up, cell.row, cell.column) <= mark(@is_up, cell.row, cell.column)
+    }
+  }
+
   @is_open[cell.row][cell.column] = false
   if @is_up[cell.row][cell.column] { return }
-  steps = @search(@line_of_column(cell.column))
-  if steps[cell.row] is none { return }
-  @flip_path(steps, cell.row)
+  start = @line_of_column(cell.column)
+  steps = @search(start)
+  if steps[cell.row] is none {
+    proof @stays_down(old self, table, steps, cell)
+    return
+  }
+
+  @flip_path(steps, start, cell.row)
+  spec flipped = @is_up
   @is_up[cell.row][cell.column] = true
+  proof one_mark_changes(flipped, @is_up, @rows(), @columns(), cell.row, cell.column)
 }
 
 pub fn total(numbers: [Nat]) -> Nat {
+  claim result.value() == range_list(0, numbers.size).sum(at => item(numbers, at))
+
   var sum = Nat.zero()
-  for number in numbers { sum = sum.add(number) }
+  for done, number in numbers {
+    invariant sum.value() == range_list(0, done).sum(at => item(numbers, at))
+
+    sum = sum.add(number)
+  }
+
   sum
 }
 
 // How many of a line's cells have to be rounded up.
 fn quota(parts: [Nat], whole: Positive) -> Size {
+  proved require every at in 0..parts.size { item(parts, at) < whole.value() }
+  claim result == range_list(0, parts.size).sum(at => item(parts, at)) / whole.value()
+
+  proof sum_bounds(range_list(0, parts.size), at => item(parts, at), 0, whole.value())
   count = (total(parts).div_rem(whole) else panic("a whole isn't 0")).quotient
   Size(count.to_u64() else panic("each part is less than 1"))
 }
 
-// Returns which cells are rounded up. Every line has to add up to a whole number, and `order` lists
-// the cells that aren't 0. Each of those goes up if it can, given the ones before it.
-pub fn choose(table: Table, order: [Cell]) -> List<List<Bool>> {
-  var grid = Grid(table, order)
-  var lacking =
-    List.filled_by(table.columns, column => quota(table.parts.map(row => row[column]), table.whole))
-  for row, parts in table.parts {
-    for _ in 0..quota(parts, table.whole) { grid.add_to_row(row, edit lacking) }
+fn column_quotas(table: Table) -> List<Size> {
+  proved require table.is_valid()
+  claim result.size == table.columns
+  claim every column, count in result { count * table.whole.value() == table.column_total(column) }
+
+  var quotas = List<Size>()
+  for column in 0..table.columns {
+    invariant quotas.size == column
+    invariant every done, count in quotas {
+      count * table.whole.value() == table.column_total(done)
+    }
+
+    parts = table.parts.map(row => row[column])
+    prove every row in 0..parts.size { item(parts, row) == table.part(row, column) }
+    quotas.push(quota(parts, table.whole))
   }
 
-  for cell in order { grid.settle(cell) }
+  quotas
+}
+
+// Finds some rounding that keeps every line's total.
+fn first_rounding(table: Table, open_cells: [Cell]) -> Grid {
+  proved require table.is_valid() and table.is_listed_by(open_cells)
+  claim result.is_open_for(table) and table.is_rounded_by(result.is_up)
+
+  var grid = Grid(table, open_cells), lacking = column_quotas(table)
+  proof grid.starts_filling(table, lacking)
+  for row, parts in table.parts {
+    invariant grid.is_filling(table, lacking) and grid.is_filled_to(table, row, 0)
+
+    prove every column in 0..table.columns { item(parts, column) == table.part(row, column) }
+    count = quota(parts, table.whole)
+    prove count * table.whole.value() == table.row_total(row)
+    for added in 0..count {
+      invariant grid.is_filling(table, lacking) and grid.is_filled_to(table, row, added)
+
+      grid.add_to_row(row, edit lacking, proof_only(table))
+    }
+  }
+
+  proof grid.columns_are_full(table, lacking)
+  grid
+}
+
+// Returns which cells are rounded up. Each in the order goes up if it can, given those before it.
+pub fn choose(table: Table, order: [Cell]) -> List<List<Bool>> {
+  proved require table.is_valid() and table.is_listed_by(order)
+  claim terminates
+  claim never panics except ["deep recursion"]
+  claim result.size == table.parts.size and every row in result { row.size == table.columns }
+  claim table.is_rounded_by(result)
+  claim every at in 0..order.size { table.is_up_if_it_can(result, order, at) }
+
+  var grid = first_rounding(table, order)
+  for done, cell in order {
+    invariant grid.fits(table) and table.is_rounded_by(grid.is_up)
+    invariant grid.has_settled(table, order, done)
+
+    spec before = grid
+    grid.settle(cell, proof_only(table))
+    proof grid.settles_one_more(before, table, order, done)
+  }
 
   take grid.is_up
 }
