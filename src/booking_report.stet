@@ -8,6 +8,9 @@ import ./numerals { show }
 import ./report { with_unit }
 
 fn skill_block(market: Market, outcome: Outcome, bookings: Bookings, skill: Size) -> Text {
+  proved require clearing.fits(market, outcome) and bookings.fits(outcome)
+  proved require skill < market.skills.size
+
   name = naming.printable(market.skills[skill].name)
   if outcome.prices[skill].is_zero() { return "{name}: nobody wants it.\n" }
   slots = market.skills[skill].hours.div(bookings.slot)
@@ -29,6 +32,9 @@ fn against_budget(points: Fraction, budget: Fraction) -> Text {
 }
 
 fn charity_line(market: Market, outcome: Outcome, bookings: Bookings, charity: Size) -> Text {
+  proved require clearing.fits(market, outcome) and bookings.fits(outcome)
+  proved require charity < market.charities.size
+
   buyer = market.charities[charity]
   hours = with_unit(bookings.total_hours(charity), "hour")
   points = bookings.points(outcome, charity)
@@ -37,6 +43,8 @@ fn charity_line(market: Market, outcome: Outcome, bookings: Bookings, charity: S
 }
 
 pub fn write(market: Market, outcome: Outcome, bookings: Bookings) -> Text {
+  proved require clearing.fits(market, outcome) and bookings.fits(outcome)
+
   var output = ""
   for skill in 0..market.skills.size {
     output += "{skill_block(market, outcome, bookings, skill)}\n"
@@ -55,6 +63,9 @@ fn csv_cell(name: Str) -> Text {
 }
 
 pub fn write_csv(market: Market, bookings: Bookings) -> Text {
+  proved require bookings.slots.size == market.charities.size
+  proved require every row in bookings.slots { row.size == market.skills.size }
+
   var output = "charity,skill,slots,hours\n"
   for charity, row in bookings.slots {
     for skill, slots in row {

@@ -76,6 +76,38 @@ fn report_for(text: Str) -> Text uses nothing {
 }
 
 fn bookings_for(text: Str, slot: Amount, is_csv: Bool) -> Text uses nothing {
+  // Every valid sheet gets its bookings, unless a wanted skill's hours aren't whole slots.
+  claim terminates
+  claim never panics except ["deep recursion"]
+  claim succeeds
+    == (sheet.read_market(text) returns market
+      and every skill in 0..market.skills.size { not booking.is_uneven(market, slot, skill) })
+
+  // The bookings are for the sheet's market, with the shares that its report has.
+  claim before booking.book(shares, length) {
+    length == slot and any auction.clear(market) returned outcome {
+      outcome == shares and sheet.is_market_of(sheet.read_rows(text), market)
+    }
+  }
+
+  // They're what is written, and they cover every wanted hour.
+  claim if succeeds {
+    any booking.book(outcome, _) returned bookings {
+      any auction.clear(market) returned _ {
+        bookings.books_every_hour(market, outcome)
+          and if is_csv {
+            any booking_report.write_csv(m, b) returned written {
+              m == market and b == bookings and written == result
+            }
+          } else {
+            any booking_report.write(m, o, b) returned written {
+              m == market and o == outcome and b == bookings and written == result
+            }
+          }
+      }
+    }
+  }
+
   market = sheet.read_market(text)
   if booking.first_uneven_skill(market, slot) is some(at) {
     name = naming.printable(market.skills[at].name)
@@ -85,12 +117,26 @@ fn bookings_for(text: Str, slot: Amount, is_csv: Bool) -> Text uses nothing {
   }
 
   outcome = auction.clear(market)
+  proof booking.shares_are_whole_slots(market, outcome, slot)
   bookings = booking.book(outcome, slot)
+  proof bookings.leaves_no_hour(market, outcome)
   if is_csv { return booking_report.write_csv(market, bookings) }
   booking_report.write(market, outcome, bookings)
 }
 
 fn output_for(text: Str, book: Slot?, is_csv: Bool) -> Text uses nothing {
+  claim fails
+    == if book is some(slot) {
+      bookings_for(text, slot.hours, is_csv) fails
+    } else {
+      report_for(text) fails
+    }
+
+  claim if succeeds {
+    result
+      == if book is some(slot) { bookings_for(text, slot.hours, is_csv) } else { report_for(text) }
+  }
+
   if book is some(slot) { bookings_for(text, slot.hours, is_csv) } else { report_for(text) }
 }
 
