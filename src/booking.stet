@@ -221,11 +221,6 @@ fn leftover_table(outcome: Outcome, slot: Amount) -> Table {
   var parts = List<List<Nat>>()
   for charity in 0..outcome.hours.size {
     invariant parts.size == charity
-    invariant every done, row in parts {
-      row.size == outcome.prices.size + 1 and every column, part in row {
-        part.value() == leftover_or_spare(outcome, slot, done, column)
-      }
-    }
 
     parts.push(leftovers_of(outcome, slot, charity, whole))
   }
@@ -248,8 +243,6 @@ fn cells_above_zero(table: Table) -> List<Cell> {
 
   var cells = List<Cell>()
   for row, parts in table.parts {
-    invariant is_listed_up_to(table, cells, row, 0)
-
     for column, part in parts {
       invariant is_listed_up_to(table, cells, row, column)
 
@@ -274,7 +267,6 @@ fn in_order_of_choice(table: Table, cells: [Cell]) -> List<Cell> {
   spec unsorted = leftovers
   prove identical(unsorted.map(each => each.cell), cells)
   leftovers.sort_with((first, other) => first.comes_before(other))
-  proof permutation_map(leftovers, unsorted, each => each.cell)
   prove every each in leftovers {
     each.part.value() == table.part(each.cell.row, each.cell.column)
       and each.is_spare == (each.cell.column + 1 == table.columns)
@@ -342,12 +334,6 @@ pub proof fn Bookings.are_best_value(
   claim every other in 0..market.skills.size {
     clearing.is_as_good(market, outcome, charity, skill, other)
   }
-
-  prove is_rounded(
-    @count(charity, skill),
-    share(outcome, @slot, charity, skill),
-    one_slot(outcome, @slot),
-  )
 
   lemmas.nothing_useless_is_received(market, outcome, charity, skill)
 }

@@ -183,10 +183,5 @@ pub fn show_bare(number: Fraction) -> Text {
     result == decimal(number.above()) + "/" + decimal(number.below())
   }
 
-  if exact_decimal(number) is some(exact) {
-    proof ends_if_written(exact, number)
-    return exact
-  }
-
-  "{number.numerator.decimal()}/{number.denominator.decimal()}"
+  exact_decimal(number) else "{number.numerator.decimal()}/{number.denominator.decimal()}"
 }

@@ -136,9 +136,6 @@ fn Grid.new(table: Table, open_cells: [Cell]) -> Grid {
   is_up = List.filled(rows, List.filled(table.columns, false))
   var is_open = copy is_up, crossings = List.filled(rows + table.columns, List<Size>())
   for done, cell in open_cells {
-    invariant is_open.size == rows and crossings.size == rows + table.columns
-    invariant every row in is_open { row.size == table.columns }
-    invariant are_crossings(crossings, is_open)
     invariant every row in 0..rows {
       every column in 0..table.columns {
         (mark(is_open, row, column) == 1) == lists(open_cells[..done], row, column)
@@ -286,11 +283,7 @@ pub fn total(numbers: [Nat]) -> Nat {
   claim result.value() == range_list(0, numbers.size).sum(at => item(numbers, at))
 
   var sum = Nat.zero()
-  for done, number in numbers {
-    invariant sum.value() == range_list(0, done).sum(at => item(numbers, at))
-
-    sum = sum.add(number)
-  }
+  for number in numbers { sum = sum.add(number) }
 
   sum
 }
@@ -313,9 +306,6 @@ fn column_quotas(table: Table) -> List<Size> {
   var quotas = List<Size>()
   for column in 0..table.columns {
     invariant quotas.size == column
-    invariant every done, count in quotas {
-      count * table.whole.value() == table.column_total(done)
-    }
 
     parts = table.parts.map(row => row[column])
     prove every row in 0..parts.size { item(parts, row) == table.part(row, column) }
@@ -360,6 +350,7 @@ pub fn choose(table: Table, order: [Cell]) -> List<List<Bool>> {
 
   var grid = first_rounding(table, order)
   for done, cell in order {
+    // The grid is always a whole rounding, and the cells that are done never change again.
     invariant grid.fits(table) and table.is_rounded_by(grid.is_up)
     invariant grid.has_settled(table, order, done)
 

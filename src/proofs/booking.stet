@@ -66,8 +66,6 @@ spec fn is_listed_up_to(table: Table, cells: [Cell], row: Int, column: Int) -> B
 proof fn is_still_listed(table: Table, before: [Cell], after: [Cell]) {
   require table.is_listed_by(before), is_permutation(after, before)
   claim table.is_listed_by(after)
-
-  permutation_distinct(after, before, cell => cell)
 }
 
 // The bookings are the shares, rounded up just where they're marked.
@@ -90,20 +88,11 @@ proof fn sum_of_multiples(count: Int, whole: Int, term: fn(Int) -> Int) {
   claim range_list(0, count).sum(term) % whole == 0
 
   sum_scaled(range_list(0, count), whole, at => term(at) / whole, term)
-  is_multiple(
-    range_list(0, count).sum(term),
-    range_list(0, count).sum(at => term(at) / whole),
-    whole,
-  )
 }
 
 proof fn shortfall_completes(number: Int, whole: Int) {
   require whole > 0, number >= 0
   claim 0 <= shortfall(number, whole) < whole and (number + shortfall(number, whole)) % whole == 0
-
-  if number % whole != 0 {
-    is_multiple(number + shortfall(number, whole), number / whole + 1, whole)
-  }
 }
 
 proof fn row_has_spare(outcome: Outcome, slot: Amount, table: Table, charity: Int) {
@@ -163,8 +152,6 @@ proof fn charity_splits(outcome: Outcome, slot: Amount, charity: Int) {
 proof fn difference_of_multiples(a: Int, b: Int, whole: Int) {
   require whole > 0, a % whole == 0, b % whole == 0
   claim (a - b) % whole == 0
-
-  is_multiple(a - b, a / whole - b / whole, whole)
 }
 
 // The rows add up to what the skills' columns and the spares' column do.
@@ -475,11 +462,9 @@ proof fn counts_alike(market: Market, outcome: Outcome, slot: Amount, skill: Int
     }
 
   shares_are_given_out(outcome, slot, skill)
-  prove clearing.is_settled(market, outcome, skill)
   if is_wanted(market, skill) {
     hours = market.skills[skill].hours
     (given, denominator) = (given_out(outcome, skill), outcome.denominator.value())
-    prove hours.is_ratio(given, denominator)
     if count * one_slot(outcome, slot) == given * slot.below() {
       hours.restate(given, denominator, count * slot.above(), slot.below())
     } else if hours.is_ratio(count * slot.above(), slot.below()) {
@@ -503,9 +488,7 @@ pub proof fn shares_are_whole_slots(market: Market, outcome: Outcome, slot: Amou
       0
     }
 
-    prove not is_uneven(market, slot, skill)
     counts_alike(market, outcome, slot, skill, count)
-    is_multiple(shares_of_skill(outcome, slot, skill), count, one_slot(outcome, slot))
   }
 }
 

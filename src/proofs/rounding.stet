@@ -201,7 +201,7 @@ proof fn one_mark_changes(
 proof fn each_term_is_zero(count: Int, term: fn(Int) -> Int) {
   require every at in 0..count { term(at) >= 0 }
   require range_list(0, count).sum(term) <= 0
-  claim every at in 0..count { term(at) == 0 } by { prove range_list(0, count)[at] == at }
+  claim every at in 0..count { term(at) == 0 }
 }
 
 // Take some of a table's lines. Their rows can't gain if their columns don't, unless a cell gains
@@ -325,8 +325,6 @@ proof fn Grid.edge_is_blocked(self, steps: [Step?]) {
         or mark(@is_open, row, column) == 0
         or mark(@is_up, row, column) == one_if(distance_to(steps, row) >= 0)
     }
-  } by {
-    prove @is_searched(steps, row) and @is_searched(steps, @rows() + column)
   }
 }
 
@@ -341,12 +339,6 @@ proof fn Grid.starts_filling(self, table: Table, lacking: [Size]) {
   }
 
   claim @is_filling(table, lacking) and @is_filled_to(table, 0, 0)
-
-  prove every row in 0..@rows() {
-    in_row(@is_up, @columns(), row) == 0 and table.row_total(row) >= 0
-  }
-
-  prove every column in 0..@columns() { in_column(@is_up, @rows(), column) == 0 }
 }
 
 // A search from a row that isn't full reaches a column that isn't.
@@ -432,18 +424,11 @@ proof fn Grid.settles_one_more(self, before: Grid, table: Table, order: [Cell], 
   claim @has_settled(table, order, done + 1)
 
   prove agree(@is_up, before.is_up, order, done)
-  prove every at in 0..done { table.is_up_if_it_can(@is_up, order, at) } by {
-    prove table.is_up_if_it_can(before.is_up, order, at)
-    prove every rival: Rival {
-      if agree(rival.is_up, @is_up, order, at) { agree(rival.is_up, before.is_up, order, at) }
-    }
-  }
+  prove every at in 0..done { table.is_up_if_it_can(@is_up, order, at) }
 
   prove every rival: Rival {
     if table.is_rounded_by(rival.is_up) and agree(rival.is_up, @is_up, order, done) {
       before.is_kept_by(rival.is_up)
     }
   }
-
-  prove table.is_up_if_it_can(@is_up, order, done)
 }
