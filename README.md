@@ -3,7 +3,8 @@
 Shares a company's skilled volunteer hours among charities. Each charity has a budget of points, and
 rates how useful an hour of each skill would be. The command raises prices and reroutes spending
 until every wanted hour is taken and each charity buys only its best value. It prints the exact
-prices, each charity's hours, and why it received none of the other skills.
+prices, each charity's hours, and why it received none of the other skills. It can also book
+those hours in whole slots.
 
 ## Running it
 
@@ -43,9 +44,44 @@ Longer numbers make the exact prices longer. At 1,000 and 30, ratings of 16 digi
 seconds and give a 58 MB report, and budgets that are fractions with many different denominators
 take more than a minute.
 
+## Booking whole slots
+
+`--book HOURS` prints bookings in place of the report. HOURS is one slot's length, a number above 0
+that's written as in the sheet. `tmp/main --book 2 examples/spring.csv` has a block for each skill,
+and then a line for each charity, such as these:
+
+    design, in 20 slots of 2 hours:
+      Youth Theatre: 18 hours, for a share of 18.4.
+      Literacy Project: 22 hours, for a share of 21.6.
+
+    Youth Theatre books 20 hours, for 530/9 (about 58.89) points: 10/9 (about 1.11) under its budget.
+
+A *share* is the exact hours that the report gives. Counted in slots:
+1. Each booking is its share rounded down or up. A whole share stays as it is.
+2. Every slot of a wanted skill is booked exactly once.
+3. Each charity's total is the total of its shares, rounded down or up. A whole total stays as it is.
+
+The shares are taken by their leftover part of a slot, largest first, and equal ones by row and then
+column. Each is rounded up if the rules can still be kept. Points are the booked hours at the market's
+prices, so rounding can leave a charity under or over its budget.
+
+With `--csv` too, it prints only a row for each booking above 0, by charity and then skill. Hours are
+exact, so they may be a fraction such as `5/3`.
+
+    charity,skill,slots,hours
+    Food Bank,bookkeeping,15,30
+    Youth Theatre,design,9,18
+
+If a wanted skill's hours aren't a whole number of slots, it names the first such skill and exits
+with 1. A missing or bad HOURS, or `--csv` without `--book`, exits with 2.
+
+At 1,000 charities and 30 skills, booking adds about a tenth of a second or less, even if HOURS has
+1,000 decimal places. With 10,000 places, writing the 60 MB of numbers takes about 4 seconds. The time
+grows with the square of the number of charities, to about 20 seconds for 30,000.
+
 ## How far you can trust it
 
-The proofs start at a sheet's cells, and stop where the numbers are put into the report's sentences.
+The proofs start at a sheet's cells, and stop where the numbers are put into sentences or CSV rows.
 
 **Proved** of reading the sheet (src/sheet.stet, src/numerals.stet):
 - Once it's split into cells, a sheet is accepted just when it's valid. The market then has exactly
@@ -67,6 +103,14 @@ The proofs start at a sheet's cells, and stop where the numbers are put into the
   worse value, or it ties with the best. The usefulness per point and the break-even price that are
   worked out for it are right (src/reasons.stet).
 
+**Proved** of the bookings (src/booking.stet, src/rounding.stet):
+- They keep the three rules above, so each booking and each charity's total is less than one slot from
+  its share. A wanted skill's bookings add up to just the hours on offer, and no other is booked.
+- A share is rounded down only if no bookings that keep the rules, and make the same earlier choices,
+  round it up.
+- Nobody books a skill that's of no use to them, or worse value than another.
+- The hours of each booking, and each charity's total hours and points, are worked out exactly.
+
 **Proved** of the numbers (src/fraction.stet, src/clearing.stet, src/numerals.stet):
 - Each price, rating, number of hours and cost that's worked out for the report is exact.
 - A number is written as its exact decimal if it has one, and otherwise as a fraction in lowest terms.
@@ -75,14 +119,17 @@ The proofs start at a sheet's cells, and stop where the numbers are put into the
 **Proved** of the command (src/main.stet):
 - Every sheet that splits into valid cells gets a report, unless the input can't be read or the
   output can't be written. It's written from just that sheet's market, and is printed whole.
-- What's printed depends only on the text that was read, so the same sheet gets the same hours, even
-  in a tie.
+- With `--book`, such a sheet gets its bookings in the same way, just when every wanted skill's hours
+  are whole slots. A sheet that's refused prints nothing on standard output.
+- What's printed depends only on the text that was read and the options, so the same sheet gets the
+  same hours and the same bookings, even in a tie.
 
 The proofs take Stet's own libraries at their word. They don't cover how long a run takes, or running
 out of memory, or out of stack in the library that multiplies and divides long numbers.
 
 **Only tested:** the command line, reading the input, splitting the CSV text into trimmed cells, which
-names count as blank or the same, how names are printed, the messages about mistakes, and the report's
-words and layout, including that it covers every charity and skill, and which number goes where.
-test/audit.py reads the printed reports of hundreds of generated markets, and checks every number in
-them against the rules, with arithmetic of its own.
+names count as blank or the same, how names are printed, the messages about mistakes, and the words and
+layout of the report, the bookings and their CSV. That includes covering every charity and skill, which
+number goes where, a block's count of slots, and the difference from a budget. test/audit.py reads the
+printed reports and bookings of hundreds of generated markets, and checks every number in them against
+the rules, with arithmetic of its own.
