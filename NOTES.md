@@ -1,7 +1,12 @@
 # Notes
 
 ## Open questions about the spec
-None.
+- **What should `--everyone` do when there's no slot for each small charity?** The ticket takes it
+  that there always is. But with shares of 2.8, 0.1 and 0.1 slots, serving both small charities would
+  leave the first with 1, against rule 11. With shares of 0.5 and 0.5, there's only one slot. Refusing
+  the sheet would break rule 12. So for now those rules stand, and as many small charities get a slot
+  as they allow (rule 13). The command still exits with 0 and gives no warning: a charity that's left
+  out "books 0 hours", and has no row in the CSV. Should it warn, or take more from a larger charity?
 
 ## Rules that must always hold
 The first five are about the market's exact shares. Bookings round those, which can move a charity
@@ -22,6 +27,11 @@ off its budget.
 11. Each booking, and each charity's total, is less than one slot from its exact share.
 12. A valid sheet whose wanted hours are whole slots always gets its bookings, and always the same
     ones.
+13. With `--everyone`, as few charities book nothing as rules 10 and 11 allow. So whenever they allow
+    it, each small charity, whose shares add up to less than one slot, books one slot.
+14. If every charity books something without `--everyone`, the option changes nothing.
+15. `--everyone` changes no price and no share.
+16. Nobody books a skill in which they have no share.
 
 ## Other rules that a user would notice
 - A budget of 0, a skill with 0 hours and a charity that rates every skill 0 are each refused, with a
