@@ -225,7 +225,12 @@ fn leftover_table(outcome: Outcome, slot: Amount) -> Table {
     parts.push(leftovers_of(outcome, slot, charity, whole))
   }
 
-  Table { whole, columns: outcome.prices.size + 1, parts }
+  Table {
+    whole,
+    columns: outcome.prices.size + 1,
+    parts,
+    avoids_last: List.filled(parts.size, false),
+  }
 }
 
 type Leftover { cell: Cell, part: Nat, is_spare: Bool }

@@ -3,8 +3,9 @@
 // Each row and column is a *line*, which needs some number of its cells rounded up. A *path* runs
 // from line to line through the cells where they cross. It leaves a row through a cell that's down,
 // and a column through one that's up, so flipping all its cells changes only the lines at its ends.
-// Paths first give each line the number that it needs. Then each cell in turn goes up if a path
-// leads from its column back to its row, and is closed to later paths.
+// Paths first give each line the number that it needs, and next bring down as many *avoided* cells
+// as they can. Then each cell in turn goes up if a path leads from its column back to its row, and
+// is closed to later paths.
 import big { Nat }
 import ./clearing { item }
 import ./fraction { Positive }
@@ -14,9 +15,12 @@ part proofs/rounding
 
 pub data Cell { row: Size, column: Size }
 
-// A cell holds `parts[row][column] / whole`, which is less than 1.
-pub data Table { whole: Positive, columns: Size, parts: List<List<Nat>> }
-  where every row in parts { row.size == columns }
+// A cell holds `parts[row][column] / whole`, which is less than 1. If `avoids_last[row]`, then that
+// row's last cell is avoided, which means that it should be rounded down.
+pub data Table { whole: Positive, columns: Size, parts: List<List<Nat>>, avoids_last: List<Bool> }
+  where columns > 0
+    and avoids_last.size == parts.size
+    and every row in parts { row.size == columns }
 
 pub spec fn Table.part(self, row: Int, column: Int) -> Int {
   claim result >= 0
@@ -92,6 +96,20 @@ pub spec fn Table.is_rounded_by(self, is_up: [List<Bool>]) -> Bool {
 
 pub spec data Rival { is_up: List<List<Bool>> }
 
+pub spec fn Table.avoids(self, row: Int) -> Bool { 0 <= row < @parts.size and @avoids_last[row] }
+
+// How many avoided cells are rounded up.
+pub spec fn Table.misses(self, is_up: [List<Bool>]) -> Int {
+  range_list(0, @parts.size)
+    .sum(row => if @avoids(row) { mark(is_up, row, @columns - 1) } else { 0 })
+}
+
+pub spec fn Table.has_fewest_misses(self, is_up: [List<Bool>]) -> Bool {
+  every rival: Rival {
+    if @is_rounded_by(rival.is_up) { @misses(is_up) <= @misses(rival.is_up) }
+  }
+}
+
 pub spec fn agree(a: [List<Bool>], b: [List<Bool>], order: [Cell], count: Int) -> Bool {
   every at, cell in order {
     if at < count {
@@ -100,11 +118,14 @@ pub spec fn agree(a: [List<Bool>], b: [List<Bool>], order: [Cell], count: Int) -
   }
 }
 
-// The cell at this position goes up if any rounding has it up after the same earlier choices.
+// The cell at this position goes up if any rounding with no more misses has it up after the same
+// earlier choices.
 pub spec fn Table.is_up_if_it_can(self, is_up: [List<Bool>], order: [Cell], at: Int) -> Bool {
   opaque
   0 <= at < order.size and every rival: Rival {
-    if @is_rounded_by(rival.is_up) and agree(rival.is_up, is_up, order, at) {
+    if @is_rounded_by(rival.is_up)
+        and @misses(rival.is_up) <= @misses(is_up)
+        and agree(rival.is_up, is_up, order, at) {
       mark(rival.is_up, order[at].row, order[at].column)
         <= mark(is_up, order[at].row, order[at].column)
     }
@@ -252,10 +273,67 @@ fn Grid.add_to_row(edit self, row: Size, edit lacking: List<Size>, table: ProofO
   panic("a table with whole totals can always be rounded")
 }
 
-// Rounds a cell up if the open ones can make up for that, and closes it either way.
+// Rounds up a closed cell, and makes up for that along the path from its column to its row.
+fn Grid.raise(edit self, cell: Cell, steps: [Step?]) {
+  @flip_path(steps, @line_of_column(cell.column), cell.row)
+  spec flipped = @is_up
+  @is_up[cell.row][cell.column] = true
+  proof one_mark_changes(flipped, @is_up, @rows(), @columns(), cell.row, cell.column)
+}
+
+// Finds a row that was reached, and whose last cell could go up in place of an avoided one.
+fn Grid.find_stand_in(self, table: Table, steps: [Step?]) -> Size? {
+  last = table.columns - 1
+  for row, is_avoided in table.avoids_last {
+    if is_avoided or steps[row] is none { continue }
+    if not @is_up[row][last] and not table.parts[row][last].is_zero() { return row }
+  }
+
+  none
+}
+
+// Brings down avoided cells until no more can go, and returns the search that found that. Only they
+// are open in the last column, so each path from it starts by bringing one down.
+fn Grid.lower_avoided(edit self, table: Table) -> List<Step?> {
+  last = table.columns - 1
+  loop {
+    steps = @search(@line_of_column(last))
+    row = @find_stand_in(table, steps) else return steps
+    @raise(Cell { row, column: last }, steps)
+  }
+}
+
+// The cell has just one of its lines among those that were reached. Here the last column counts as
+// two: the avoided cells, which were reached, and the others, which weren't.
+fn is_on_edge(table: Table, steps: [Step?], row: Size, column: Size) -> Bool {
+  is_column_reached = if column == table.columns - 1 {
+    table.avoids_last[row]
+  } else {
+    steps[table.parts.size + column] is not none
+  }
+
+  is_column_reached != (steps[row] is not none)
+}
+
+// Leaves as few avoided cells up as it can, and closes just the cells that can't be flipped without
+// adding to them. Which of them stay up is left to the later choices.
+fn Grid.avoid(edit self, table: Table) {
+  var trial = copy self
+  for row, is_avoided in table.avoids_last {
+    if not is_avoided { trial.is_open[row][table.columns - 1] = false }
+  }
+
+  steps = trial.lower_avoided(table)
+  @is_up = take trial.is_up
+  @is_open = List.filled_by(table.parts.size, row => List.filled_by(table.columns, column => {
+    @is_open[row][column] and not is_on_edge(table, steps, row, column)
+  }))
+}
+
+// Rounds an open cell up if the other open ones can make up for that, and closes it either way.
 fn Grid.settle(edit self, cell: Cell, table: ProofOnly<Table>) {
   proved require @fits(table) and table.is_rounded_by(@is_up)
-  proved require mark(@is_open, cell.row, cell.column) == 1
+  proved require table.has_cell(cell)
   claim @fits(table) and table.is_rounded_by(@is_up)
   claim @has_closed(old self, cell)
   claim every rival: Rival {
@@ -264,19 +342,16 @@ fn Grid.settle(edit self, cell: Cell, table: ProofOnly<Table>) {
     }
   }
 
+  if not @is_open[cell.row][cell.column] { return }
   @is_open[cell.row][cell.column] = false
   if @is_up[cell.row][cell.column] { return }
-  start = @line_of_column(cell.column)
-  steps = @search(start)
+  steps = @search(@line_of_column(cell.column))
   if steps[cell.row] is none {
     proof @stays_down(old self, table, steps, cell)
     return
   }
 
-  @flip_path(steps, start, cell.row)
-  spec flipped = @is_up
-  @is_up[cell.row][cell.column] = true
-  proof one_mark_changes(flipped, @is_up, @rows(), @columns(), cell.row, cell.column)
+  @raise(cell, steps)
 }
 
 pub fn total(numbers: [Nat]) -> Nat {
@@ -339,16 +414,18 @@ fn first_rounding(table: Table, open_cells: [Cell]) -> Grid {
   grid
 }
 
-// Returns which cells are rounded up. Each in the order goes up if it can, given those before it.
+// Returns which cells are rounded up. As few of them as possible are avoided ones. Given that, each
+// in the order goes up if it can, given those before it.
 pub fn choose(table: Table, order: [Cell]) -> List<List<Bool>> {
   proved require table.is_valid() and table.is_listed_by(order)
   claim terminates
   claim never panics except ["deep recursion"]
   claim result.size == table.parts.size and every row in result { row.size == table.columns }
-  claim table.is_rounded_by(result)
+  claim table.is_rounded_by(result) and table.has_fewest_misses(result)
   claim every at in 0..order.size { table.is_up_if_it_can(result, order, at) }
 
   var grid = first_rounding(table, order)
+  grid.avoid(table)
   for done, cell in order {
     // The grid is always a whole rounding, and the cells that are done never change again.
     invariant grid.fits(table) and table.is_rounded_by(grid.is_up)

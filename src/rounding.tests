@@ -1,10 +1,11 @@
 import random
 
-fn table_of(whole: Int, parts: [List<Int>]) -> Table {
+fn table_of(whole: Int, parts: [List<Int>], avoiding: [Int] = []) -> Table {
   Table {
     whole: Nat.from_u64(u64(whole)),
     columns: parts[0].size,
     parts: parts.map(row => row.map(part => Nat.from_u64(u64(part)))),
+    avoids_last: List.filled_by(parts.size, row => avoiding.has(row)),
   }
 }
 
@@ -31,6 +32,21 @@ test "a table of zeros stays as it is" {
   expect choose(table_of(5, [[0, 0]]), []) == [[false, false]]
 }
 
+test "an avoided cell stays down, even if it's first in the order" {
+  halves: List<List<Int>> = [[1, 1], [1, 1]]
+  order = cells_above_zero(halves).reversed()
+  expect choose(table_of(2, halves, avoiding: [1]), order) == [[false, true], [true, false]]
+}
+
+test "if an avoided cell has to go up, the order says which" {
+  thirds: List<List<Int>> = [[1, 2], [1, 2], [1, 2]]
+  table = table_of(3, thirds, avoiding: [1, 2])
+  var order = cells_above_zero(thirds)
+  expect choose(table, order) == [[false, true], [true, false], [false, true]]
+  order.swap(0, 4)
+  expect choose(table, order) == [[false, true], [false, true], [true, false]]
+}
+
 // The last row and column make each total whole.
 fn random_parts(edit rng: random.Rng, rows: Int, columns: Int, whole: Int) -> List<List<Int>> {
   var parts = List<List<Int>>()
@@ -42,8 +58,14 @@ fn random_parts(edit rng: random.Rng, rows: Int, columns: Int, whole: Int) -> Li
   parts + [List.filled_by(columns, column => (-parts.sum(row => row[column])).floor_mod(whole))]
 }
 
-// Tries every rounding, from the most preferred down.
-fn best_of_all(whole: Int, parts: [List<Int>], order: [Cell]) -> List<List<Bool>> {
+// Tries every rounding, from the most preferred down, and picks the first with the fewest misses.
+fn best_of_all(
+  whole: Int,
+  parts: [List<Int>],
+  order: [Cell],
+  avoiding: [Int] = [],
+) -> List<List<Bool>> {
+  var best: (Int, List<List<Bool>>)? = none
   for choices in reverse 0..1 << order.size {
     var change = parts.map(row => row.map(part => -part))
     for at, cell in order.reversed() {
@@ -52,11 +74,14 @@ fn best_of_all(whole: Int, parts: [List<Int>], order: [Cell]) -> List<List<Bool>
 
     if change.all(row => row.sum() == 0)
         and every column in 0..parts[0].size { change.sum(row => row[column]) == 0 } {
-      return change.map(row => row.map(amount => amount > 0))
+      is_up = change.map(row => row.map(amount => amount > 0))
+      misses = avoiding.count(row => is_up[row].last() == true)
+      if misses == 0 { return is_up }
+      if misses < (best?.0 else Int.max_value()) { best = (misses, is_up) }
     }
   }
 
-  panic("no rounding keeps the totals")
+  (best else panic("no rounding keeps the totals")).1
 }
 
 type Side = Int where 2 <= it <= 4
@@ -68,4 +93,17 @@ test "agrees with trying every rounding" (seed: u64, rows: Side, columns: Side, 
   var order = cells_above_zero(parts)
   rng.shuffle(edit order)
   expect choose(table_of(whole, parts), order) == best_of_all(whole, parts, order)
+}
+
+test "avoids as many cells as trying every rounding does" (seed: u64, rows: Side, whole: Whole) {
+  var rng = random.new(seed), avoiding = List<Int>()
+  parts = random_parts(edit rng, rows, each(2, 3), whole)
+  var order = cells_above_zero(parts)
+  rng.shuffle(edit order)
+  for row in 0..rows {
+    if rng.below(2) == 0 { avoiding.push(row) }
+  }
+
+  expect choose(table_of(whole, parts, avoiding), order)
+    == best_of_all(whole, parts, order, avoiding)
 }
