@@ -71,6 +71,21 @@ pub spec fn Bookings.keeps_rules(self, outcome: Outcome) -> Bool {
     }
 }
 
+// How many charities book nothing.
+pub spec fn Bookings.left_out(self, outcome: Outcome) -> Int {
+  range_list(0, outcome.hours.size)
+    .sum(charity => if @of_charity(outcome, charity) == 0 { 1 } else { 0 })
+}
+
+pub spec fn Bookings.leaves_fewest_out(self, outcome: Outcome) -> Bool {
+  opaque
+  every other: Bookings {
+    if other.slot == @slot and other.keeps_rules(outcome) {
+      @left_out(outcome) <= other.left_out(outcome)
+    }
+  }
+}
+
 pub spec fn leftover(outcome: Outcome, slot: Amount, charity: Int, skill: Int) -> Int {
   share(outcome, slot, charity, skill) % one_slot(outcome, slot)
 }
@@ -94,13 +109,15 @@ pub spec fn Bookings.agrees_before(
 }
 
 // A share is only rounded down if no bookings with the same earlier choices could round it up.
-pub spec fn Bookings.is_preferred(self, outcome: Outcome) -> Bool {
+// If they're for everyone, bookings that leave more charities out don't count.
+pub spec fn Bookings.is_preferred(self, outcome: Outcome, is_for_everyone: Bool) -> Bool {
   opaque
   every other: Bookings {
     every charity in 0..outcome.hours.size {
       every skill in 0..outcome.prices.size {
         if other.slot == @slot
             and other.keeps_rules(outcome)
+            and (not is_for_everyone or other.left_out(outcome) <= @left_out(outcome))
             and @agrees_before(other, outcome, charity, skill) {
           other.count(charity, skill) <= @count(charity, skill)
         }
@@ -214,7 +231,13 @@ fn leftovers_of(outcome: Outcome, slot: Amount, charity: Size, whole: Positive) 
   parts + [divide(spare, whole).remainder]
 }
 
-fn leftover_table(outcome: Outcome, slot: Amount) -> Table {
+// The charity's shares add up to less than one slot.
+fn is_small(outcome: Outcome, slot: Amount, charity: Size, whole: Positive) -> Bool {
+  rounding.total(outcome.hours[charity]).mul(slot.denominator).compare(whole) < 0
+}
+
+// A small charity books nothing if its spare is rounded up, so that's the cell to avoid.
+fn leftover_table(outcome: Outcome, slot: Amount, is_for_everyone: Bool) -> Table {
   claim is_table_of(outcome, slot, result)
 
   whole: Positive = outcome.denominator.mul(slot.numerator)
@@ -225,12 +248,11 @@ fn leftover_table(outcome: Outcome, slot: Amount) -> Table {
     parts.push(leftovers_of(outcome, slot, charity, whole))
   }
 
-  Table {
-    whole,
-    columns: outcome.prices.size + 1,
-    parts,
-    avoids_last: List.filled(parts.size, false),
-  }
+  avoids_last = List.filled_by(
+    parts.size,
+    charity => is_for_everyone and is_small(outcome, slot, charity, whole),
+  )
+  Table { whole, columns: outcome.prices.size + 1, parts, avoids_last }
 }
 
 type Leftover { cell: Cell, part: Nat, is_spare: Bool }
@@ -300,16 +322,17 @@ fn round_shares(
   })
 }
 
-pub fn book(outcome: Outcome, slot: Amount) -> Bookings {
+pub fn book(outcome: Outcome, slot: Amount, is_for_everyone: Bool = false) -> Bookings {
   proved require has_whole_slots(outcome, slot)
 
   // There are always bookings. The recursion is the library's, which halves a long number.
   claim terminates
   claim never panics except ["deep recursion"]
   claim result.slot == slot and result.fits(outcome)
-  claim result.keeps_rules(outcome) and result.is_preferred(outcome)
+  claim result.keeps_rules(outcome) and result.is_preferred(outcome, is_for_everyone)
+  claim if is_for_everyone { result.leaves_fewest_out(outcome) }
 
-  table = leftover_table(outcome, slot)
+  table = leftover_table(outcome, slot, is_for_everyone)
   cells = cells_above_zero(table)
   order = in_order_of_choice(table, cells)
   proof is_still_listed(table, cells, order)
@@ -319,7 +342,7 @@ pub fn book(outcome: Outcome, slot: Amount) -> Bookings {
     List.filled_by(is_up.size, charity => round_shares(outcome, slot, charity, table.whole, is_up))
   bookings = Bookings { slot, slots }
   proof bookings.follows_rounding(outcome, table, is_up)
-  proof bookings.follows_order(outcome, table, order, is_up)
+  proof bookings.follows_order(outcome, table, order, is_up, is_for_everyone)
   bookings
 }
 

@@ -6,14 +6,14 @@ import ./sheet
 fn slot_of(hours: Str) -> Amount { numerals.parse(hours) else panic("that's a number") }
 
 // Books shares that are given in parts of a one-hour slot.
-fn booked(whole: Int, shares: [List<Int>]) -> List<List<Int>> {
+fn booked(whole: Int, shares: [List<Int>], is_for_everyone: Bool = false) -> List<List<Int>> {
   outcome = Outcome {
     denominator: Nat.from_u64(u64(whole)),
     prices: List.filled(shares[0].size, fraction.one()),
     hours: shares.map(row => row.map(share => Nat.from_u64(u64(share)))),
   }
 
-  book(outcome, slot_of("1")).slots
+  book(outcome, slot_of("1"), is_for_everyone).slots
     .map(row => row.map(count => Int(count.to_u64() else panic("it's small"))))
 }
 
@@ -36,6 +36,33 @@ test "a charity's losses don't pile up, even if a larger leftover has to go down
     == [[1, 0, 0], [0, 3, 0], [0, 0, 2], [1, 0, 0]]
 }
 
+test "a small charity's slot comes ahead of a larger leftover" {
+  expect booked(10, [[27], [18], [14], [1]], is_for_everyone: true) == [[2], [2], [1], [1]]
+}
+
+test "shares that add up to exactly one slot get one, with or without the option" {
+  expect booked(10, [[16, 0], [0, 14], [4, 6]], each(false, true)) == [[2, 0], [0, 1], [0, 1]]
+}
+
+test "nobody is rounded down by a whole slot to make room" {
+  expect booked(10, [[28], [1], [1]], is_for_everyone: true) == [[2], [1], [0]]
+  expect booked(10, [[20], [4], [6]], is_for_everyone: true) == [[2], [0], [1]]
+
+  // Each of the first charity's shares could go down, but its total of 3.4 can't go to 2.
+  expect booked(10, [[18, 16], [2, 0], [0, 4]], is_for_everyone: true) == [[2, 1], [0, 0], [0, 1]]
+}
+
+test "a shortage of one skill doesn't cost another small charity its slot" {
+  expect booked(10, [[5, 0], [5, 0], [0, 29], [0, 1]], is_for_everyone: true)
+    == [[1, 0], [0, 0], [0, 2], [0, 1]]
+}
+
+test "the largest leftover goes down if that lets one more charity book" {
+  shares: List<List<Int>> = [[4, 1], [3, 0], [3, 0], [0, 19]]
+  expect booked(10, shares) == [[1, 0], [0, 0], [0, 0], [0, 2]]
+  expect booked(10, shares, is_for_everyone: true) == [[0, 1], [1, 0], [0, 0], [0, 1]]
+}
+
 test "only a wanted skill has to be whole slots, and the first that isn't is named" {
   market = sheet.read_market("charity,budget,a,b,c,d\nhours,,1/7,4,3,1.5\nA,1,0,1,1,1")
   expect ["0.5", "3/4", "1", "2", "8"].map(hours => first_uneven_skill(market, slot_of(hours)))
@@ -52,26 +79,27 @@ fn keeps_rules(whole: Int, shares: [List<Int>], slots: [List<Int>]) -> Bool {
     }
 }
 
-// Rounds each share up if the rules can still be kept, by trying all the choices that are left.
-fn model(whole: Int, shares: [List<Int>], edit slots: List<List<Int>>, left: [(Int, Int)]) -> Bool {
-  (charity, skill) = left.first() else return keeps_rules(whole, shares, slots)
+fn left_out(slots: [List<Int>]) -> Int { slots.count(row => row.sum() == 0) }
+
+// Rounds each share up if the rules can still be kept, without leaving too many charities out, by
+// trying all the choices that are left.
+fn model(
+  whole: Int,
+  shares: [List<Int>],
+  most_left_out: Int,
+  edit slots: List<List<Int>>,
+  left: [(Int, Int)],
+) -> Bool {
+  (charity, skill) =
+    left.first() else return keeps_rules(whole, shares, slots) and left_out(slots) <= most_left_out
   slots[charity][skill] += 1
-  if model(whole, shares, edit slots, left[1..]) { return true }
+  if model(whole, shares, most_left_out, edit slots, left[1..]) { return true }
   slots[charity][skill] -= 1
-  model(whole, shares, edit slots, left[1..])
+  model(whole, shares, most_left_out, edit slots, left[1..])
 }
 
-type Charities = Int where 1 <= it <= 4
-type Skills = Int where 1 <= it <= 3
-type Whole = Int where 2 <= it <= 7
-
-test "agrees with a plain model" (seed: u64, charities: Charities, skills: Skills, whole: Whole) {
-  var rng = random.new(seed), shares = List<List<Int>>(), uneven = List<(Int, Int)>()
-  for _ in 1..charities {
-    shares.push(List.filled_by(skills, _ => rng.below(3 * whole)))
-  }
-
-  shares.push(List.filled_by(skills, skill => (-shares.sum(row => row[skill])).floor_mod(whole)))
+fn modeled(whole: Int, shares: [List<Int>], most_left_out: Int) -> List<List<Int>>? {
+  var uneven = List<(Int, Int)>()
   for charity, row in shares {
     for skill, share in row {
       if share % whole != 0 { uneven.push((charity, skill)) }
@@ -80,8 +108,38 @@ test "agrees with a plain model" (seed: u64, charities: Charities, skills: Skill
 
   uneven.sort_by(((charity, skill)) => (-(shares[charity][skill] % whole), charity, skill))
   var slots = shares.map(row => row.map(share => share / whole))
-  expect model(whole, shares, edit slots, uneven)
-  expect booked(whole, shares) == slots
+  if model(whole, shares, most_left_out, edit slots, uneven) { slots } else { none }
+}
+
+// Adds a last charity, whose shares make each skill's total whole.
+fn completed(whole: Int, shares: [List<Int>], skills: Int) -> List<List<Int>> {
+  shares + [List.filled_by(skills, skill => (-shares.sum(row => row[skill])).floor_mod(whole))]
+}
+
+type Charities = Int where 1 <= it <= 4
+type Skills = Int where 1 <= it <= 3
+type Whole = Int where 2 <= it <= 7
+
+test "agrees with a plain model" (seed: u64, charities: Charities, skills: Skills, whole: Whole) {
+  var rng = random.new(seed)
+  drawn = List.filled_by(charities - 1, _ => List.filled_by(skills, _ => rng.below(3 * whole)))
+  shares = completed(whole, drawn, skills)
+  expect booked(whole, shares) == modeled(whole, shares, most_left_out: charities)
+}
+
+test "for everyone, agrees with the model that leaves the fewest out" (seed: u64, skills: Skills) {
+  var rng = random.new(seed), drawn = List.filled(5, List.filled(skills, 0))
+  whole = 4 + rng.below(9)
+  for edit row in drawn {
+    most = if rng.below(3) == 0 { 3 * whole } else { whole / 2 }
+    for _ in 0..=rng.below(2) { row[rng.below(skills)] = 1 + rng.below(most) }
+  }
+
+  shares = completed(whole, drawn, skills)
+  (plain, slots) = (booked(whole, shares), booked(whole, shares, is_for_everyone: true))
+  expect slots == modeled(whole, shares, most_left_out: left_out(slots))
+  expect modeled(whole, shares, most_left_out: left_out(slots) - 1) is none
+  expect left_out(slots) < left_out(plain) or slots == plain
 }
 
 // A test measures CPU time in steps, so the limit doesn't depend on the machine. Each charity
@@ -103,6 +161,10 @@ test "1,000 charities and 30 skills are booked promptly, however short the slot"
   }
 
   slot = slot_of(each("1", "0.{"0".repeat(100)}1"))
-  bookings = tasks.isolated(limits: tasks.Limits { cpu: :total(1s) }, () => book(outcome, slot))
+  is_for_everyone = each(false, true)
+  bookings = tasks.isolated(
+    limits: tasks.Limits { cpu: :total(1s) },
+    () => book(outcome, slot, is_for_everyone),
+  )
   expect bookings.slots.size == 1000
 }

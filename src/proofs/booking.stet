@@ -410,11 +410,12 @@ proof fn Bookings.follows_order(
   table: Table,
   order: [Cell],
   is_up: [List<Bool>],
+  is_for_everyone: Bool,
 ) {
   require is_table_of(outcome, @slot, table), @is_marked_by(outcome, is_up)
   require table.is_listed_by(order), is_in_order(table, order)
   require every at in 0..order.size { table.is_up_if_it_can(is_up, order, at) }
-  claim @is_preferred(outcome)
+  claim @is_preferred(outcome, is_for_everyone)
 
   prove every other: Bookings {
     every charity in 0..outcome.hours.size {
