@@ -23,11 +23,18 @@ import ./sheet
 //
 // With --book, it rounds each charity's hours up or down to whole slots, so that every wanted hour
 // is still booked once. A slot's length is written as in the sheet, such as 2, 1.5 or 1/3.
+//
+// With --everyone too, a charity whose shares add up to less than one slot books one, and a larger
+// charity is rounded down to make room. If rounding can't free enough slots, as few charities as
+// possible go without.
 data Options {
   file: cli.FileOrDash?,
-  book: Slot?,  // print bookings in slots of this many hours, in place of the report
-  csv: Bool,    // with --book, print only a CSV row for each booking: charity,skill,slots,hours
-} where book is not none or not csv, "--csv needs --book"
+  book: Slot?,     // print bookings in slots of this many hours, in place of the report
+  csv: Bool,       // with --book, print only a CSV row for each booking: charity,skill,slots,hours
+  everyone: Bool,  // with --book, give each small charity a slot before anybody else is rounded up
+}
+  where book is not none or not csv, "--csv needs --book",
+    book is not none or not everyone, "--everyone needs --book"
 
 Options is cli.Cli { file as "FILE", book as "--book HOURS" }
 
@@ -75,7 +82,8 @@ fn report_for(text: Str) -> Text uses nothing {
   report.write(market, auction.clear(market))
 }
 
-fn bookings_for(text: Str, slot: Amount, is_csv: Bool) -> Text uses nothing {
+fn bookings_for(text: Str, slot: Amount, is_csv: Bool, is_for_everyone: Bool = false) -> Text
+    uses nothing {
   // Every valid sheet gets its bookings, unless a wanted skill's hours aren't whole slots.
   claim terminates
   claim never panics except ["deep recursion"]
@@ -84,15 +92,15 @@ fn bookings_for(text: Str, slot: Amount, is_csv: Bool) -> Text uses nothing {
       and every skill in 0..market.skills.size { not booking.is_uneven(market, slot, skill) })
 
   // The bookings are for the sheet's market, with the shares that its report has.
-  claim before booking.book(shares, length) {
-    length == slot and any auction.clear(market) returned outcome {
+  claim before booking.book(shares, length, everyone) {
+    length == slot and everyone == is_for_everyone and any auction.clear(market) returned outcome {
       outcome == shares and sheet.is_market_of(sheet.read_rows(text), market)
     }
   }
 
   // They're what is written, and they cover every wanted hour.
   claim if succeeds {
-    any booking.book(outcome, _) returned bookings {
+    any booking.book(outcome, _, _) returned bookings {
       any auction.clear(market) returned _ {
         bookings.books_every_hour(market, outcome)
           and if is_csv {
@@ -118,34 +126,44 @@ fn bookings_for(text: Str, slot: Amount, is_csv: Bool) -> Text uses nothing {
 
   outcome = auction.clear(market)
   proof booking.shares_are_whole_slots(market, outcome, slot)
-  bookings = booking.book(outcome, slot)
+  bookings = booking.book(outcome, slot, is_for_everyone)
   proof bookings.leaves_no_hour(market, outcome)
   if is_csv { return booking_report.write_csv(market, bookings) }
   booking_report.write(market, outcome, bookings)
 }
 
-fn output_for(text: Str, book: Slot?, is_csv: Bool) -> Text uses nothing {
+fn output_for(text: Str, book: Slot?, is_csv: Bool, is_for_everyone: Bool) -> Text uses nothing {
   claim fails
     == if book is some(slot) {
-      bookings_for(text, slot.hours, is_csv) fails
+      bookings_for(text, slot.hours, is_csv, is_for_everyone) fails
     } else {
       report_for(text) fails
     }
 
   claim if succeeds {
     result
-      == if book is some(slot) { bookings_for(text, slot.hours, is_csv) } else { report_for(text) }
+      == if book is some(slot) {
+        bookings_for(text, slot.hours, is_csv, is_for_everyone)
+      } else {
+        report_for(text)
+      }
   }
 
-  if book is some(slot) { bookings_for(text, slot.hours, is_csv) } else { report_for(text) }
+  if book is some(slot) {
+    bookings_for(text, slot.hours, is_csv, is_for_everyone)
+  } else {
+    report_for(text)
+  }
 }
 
-fn print_report(file: cli.FileOrDash?, book: Slot?, is_csv: Bool) -> u8 {
+fn print_report(file: cli.FileOrDash?, book: Slot?, is_csv: Bool, is_for_everyone: Bool) -> u8 {
   // What's printed depends on nothing but the sheet and the options, so a tie is always settled in
   // the same way.
   claim if result == 0 {
     any read_input(from) returned input {
-      from == file and input.utf8() is some(text) and io.printed() == output_for(text, book, is_csv)
+      from == file
+        and input.utf8() is some(text)
+        and io.printed() == output_for(text, book, is_csv, is_for_everyone)
     }
   }
 
@@ -153,7 +171,8 @@ fn print_report(file: cli.FileOrDash?, book: Slot?, is_csv: Bool) -> u8 {
   claim match result {
     0 => true
     1 => any read_input(_) returned input {
-      input.utf8() is none or (input.utf8() is some(text) and output_for(text, book, is_csv) fails)
+      input.utf8() is none
+        or (input.utf8() is some(text) and output_for(text, book, is_csv, is_for_everyone) fails)
     }
     2 => read_input failed _
     else => result == 3 and io.with_stdout failed _
@@ -164,7 +183,7 @@ fn print_report(file: cli.FileOrDash?, book: Slot?, is_csv: Bool) -> u8 {
 
   input = read_input(file) catch e { return Failure.unreadable.report("{e}") }
   text = input.utf8() else return Failure.bad_sheet.report("the sheet must be CSV text in UTF-8")
-  output = output_for(text, book, is_csv) catch e {
+  output = output_for(text, book, is_csv, is_for_everyone) catch e {
     return match e {
       sheet.Mistake(mistake) => Failure.bad_sheet.report("line {mistake.line}: {mistake.message}")
       Uneven(uneven) => Failure.bad_sheet.report(uneven.message)
@@ -180,5 +199,5 @@ fn print_report(file: cli.FileOrDash?, book: Slot?, is_csv: Bool) -> u8 {
 
 fn main() -> u8 {
   options = cli.read<Options>("volunteer-market") catch e { return cli.report(e) }
-  print_report(options.file, options.book, options.csv)
+  print_report(options.file, options.book, options.csv, options.everyone)
 }

@@ -309,8 +309,197 @@ test "--csv prints no header if it fails" with scenarios {
   })
 }
 
+test "--everyone rounds a larger charity down to make room for a small one" with scenarios {
+  input = """
+    charity,budget,design
+    hours,,12
+    Hospice,90,1
+    Library,10,1
+    """
+  bookings = """
+    design, in 3 slots of 4 hours:
+      Hospice: 8 hours, for a share of 10.8.
+      Library: 4 hours, for a share of 1.2.
+
+    Hospice books 8 hours, for 200/3 (about 66.67) points: 70/3 (about 23.33) under its budget.
+    Library books 4 hours, for 100/3 (about 33.33) points: 70/3 (about 23.33) over its budget.
+
+    """
+  with_tool(() => {
+    expect run_command("--book 4 --everyone", input: input) == CommandResult { stdout: bookings }
+  })
+}
+
+test "--everyone still rounds the largest leftover up" with scenarios {
+  input = """
+    charity,budget,legal
+    hours,,6
+    Hospice,27,1
+    Library,18,1
+    City Farm,14,1
+    Youth Club,1,1
+    """
+  bookings = """
+    legal, in 6 slots of 1 hour:
+      Hospice: 2 hours, for a share of 2.7.
+      Library: 2 hours, for a share of 1.8.
+      City Farm: 1 hour, for a share of 1.4.
+      Youth Club: 1 hour, for a share of 0.1.
+
+    Hospice books 2 hours, for 20 points: 7 under its budget.
+    Library books 2 hours, for 20 points: 2 over its budget.
+    City Farm books 1 hour, for 10 points: 4 under its budget.
+    Youth Club books 1 hour, for 10 points: 9 over its budget.
+
+    """
+  with_tool(() => {
+    expect run_command("--book 1 --everyone", input: input) == CommandResult { stdout: bookings }
+  })
+}
+
+test "a small charity needn't get the skill of its largest share" with scenarios {
+  input = """
+    charity,budget,design,legal
+    hours,,4,4
+    Hospice,13,1,0
+    Library,18,0,1
+    City Farm,6,1,1
+    Youth Club,3,1,0
+    """
+  bookings = """
+    design, in 2 slots of 2 hours:
+      Hospice: 2 hours, for a share of 2.6.
+      City Farm: 0 hours, for a share of 0.8.
+      Youth Club: 2 hours, for a share of 0.6.
+
+    legal, in 2 slots of 2 hours:
+      Library: 2 hours, for a share of 3.6.
+      City Farm: 2 hours, for a share of 0.4.
+
+    Hospice books 2 hours, for 10 points: 3 under its budget.
+    Library books 2 hours, for 10 points: 8 under its budget.
+    City Farm books 2 hours, for 10 points: 4 over its budget.
+    Youth Club books 2 hours, for 10 points: 7 over its budget.
+
+    """
+  with_tool(() => {
+    expect run_command("--everyone --book 2", input: input) == CommandResult { stdout: bookings }
+  })
+}
+
+test "a charity that makes room in one skill can be rounded up in another" with scenarios {
+  input = """
+    charity,budget,design,catering,legal
+    hours,,1,2.5,3
+    Hospice,20,1,0,1
+    Library,17,0,0,1
+    Youth Club,3,1,0,0
+    """
+  bookings = """
+    design, in 1 slot of 1 hour:
+      Hospice: 0 hours, for a share of 0.7.
+      Youth Club: 1 hour, for a share of 0.3.
+
+    catering: nobody wants it.
+
+    legal, in 3 slots of 1 hour:
+      Hospice: 2 hours, for a share of 1.3.
+      Library: 1 hour, for a share of 1.7.
+
+    Hospice books 2 hours, for 20 points: exactly its budget.
+    Library books 1 hour, for 10 points: 7 under its budget.
+    Youth Club books 1 hour, for 10 points: 7 over its budget.
+
+    """
+  with_tool(() => {
+    expect run_command("--book 1 --everyone", input: input) == CommandResult { stdout: bookings }
+  })
+}
+
+test "--everyone changes nothing if every charity books something" with scenarios {
+  input = """
+    charity,budget,design,legal
+    hours,,2,3
+    Hospice,14,1,0
+    Library,27,0,1
+    Youth Club,9,1,1
+    """
+  bookings = """
+    design, in 2 slots of 1 hour:
+      Hospice: 1 hour, for a share of 1.4.
+      Youth Club: 1 hour, for a share of 0.6.
+
+    legal, in 3 slots of 1 hour:
+      Library: 3 hours, for a share of 2.7.
+      Youth Club: 0 hours, for a share of 0.3.
+
+    Hospice books 1 hour, for 10 points: 4 under its budget.
+    Library books 3 hours, for 30 points: 3 over its budget.
+    Youth Club books 1 hour, for 10 points: 1 over its budget.
+
+    """
+  with_tool(() => {
+    expect run_command(each("--book 1", "--book 1 --everyone"), input: input)
+      == CommandResult { stdout: bookings }
+  })
+}
+
+test "--everyone goes with --csv" with scenarios {
+  input = [
+    `charity,budget,"design, web",legal`,
+    `hours,,2,1`,
+    `"The ""Ark""",50,1,0`,
+    `Library,2,1,0`,
+    `"Mind, Body",38,1,1`,
+  ]
+  rows = [
+    `charity,skill,slots,hours`,
+    `"The ""Ark""","design, web",5,5/3`,
+    `Library,"design, web",1,1/3`,
+    `"Mind, Body",legal,3,1`,
+  ]
+  with_tool(() => {
+    expect run_command("--book 1/3 --csv --everyone", input: input.join("\n"))
+      == CommandResult { stdout: "{rows.join("\n")}\n" }
+  })
+}
+
+test "--everyone needs --book" with scenarios {
+  with_tool(() => {
+    expect run_command(
+      "--everyone",
+      input: "charity,budget,design\nhours,,12\nHospice,90,1\nLibrary,10,1\n",
+    ) == failure(2, "--everyone needs --book (see --help)")
+  })
+}
+
+test "--everyone still books a sheet that has no room for every small charity" with scenarios {
+  input = """
+    charity,budget,design
+    hours,,3
+    Hospice,27,1
+    Library,1,1
+    Youth Club,2,1
+    """
+  bookings = """
+    design, in 3 slots of 1 hour:
+      Hospice: 2 hours, for a share of 2.7.
+      Library: 0 hours, for a share of 0.1.
+      Youth Club: 1 hour, for a share of 0.2.
+
+    Hospice books 2 hours, for 20 points: 7 under its budget.
+    Library books 0 hours, for 0 points: 1 under its budget.
+    Youth Club books 1 hour, for 10 points: 8 over its budget.
+
+    """
+  with_tool(() => {
+    expect run_command("--book 1 --everyone", input: input) == CommandResult { stdout: bookings }
+  })
+}
+
 test "the help explains the options" with scenarios {
   with_tool(() => {
-    expect run_command("--help").stdout.contains(each("--book HOURS  print bookings", "--csv  "))
+    expect run_command("--help").stdout
+      .contains(each("--book HOURS  print bookings", "--csv  ", "--everyone  "))
   })
 }
