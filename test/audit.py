@@ -147,12 +147,18 @@ def keeps_rules(slots, shares):
     return not any(by_skill.values()) and all(abs(change) < 1 for change in by_charity.values())
 
 
-def preferred_slots(shares):
+def served(slots):
+    """Returns how many charities book something."""
+    return len({charity for (charity, _), count in slots.items() if count})
+
+
+def preferred_slots(shares, is_for_everyone):
     """Tries every way of rounding, in the order of preference."""
     cells = sorted(shares, key=lambda cell: (-(shares[cell] % 1), cell))
     ways = [sorted({math.ceil(shares[cell]), math.floor(shares[cell])})[::-1] for cell in cells]
     tries = (dict(zip(cells, counts)) for counts in itertools.product(*ways))
-    return next(slots for slots in tries if keeps_rules(slots, shares))
+    allowed = (slots for slots in tries if keeps_rules(slots, shares))
+    return max(allowed, key=served) if is_for_everyone else next(allowed)
 
 
 def read_blocks(blocks, hours, prices, shares, slot):
@@ -177,8 +183,8 @@ def read_blocks(blocks, hours, prices, shares, slot):
     return slots, [rows[cell] for cell in sorted(rows)]
 
 
-def audit_bookings(rng, counts, budgets, ratings, slot):
-    """Each skill has that count of slots on offer."""
+def audit_bookings(rng, counts, budgets, ratings, slot, *options):
+    """Each skill has that count of slots on offer. Returns the slots that are booked."""
     hours = [count * slot for count in counts]
     table, *sections = run(rng, hours, budgets, ratings).split("\n\n")
     prices = [read(PRICE.fullmatch(line)[3]) for line in table.splitlines()[1:]]
@@ -187,10 +193,11 @@ def audit_bookings(rng, counts, budgets, ratings, slot):
         for at, section in enumerate(sections)
         for found in PURCHASE.finditer(section)
     }
-    *blocks, totals = run(rng, hours, budgets, ratings, "--book", spell(rng, slot)).split("\n\n")
+    printed = run(rng, hours, budgets, ratings, *options, "--book", spell(rng, slot))
+    *blocks, totals = printed.split("\n\n")
     slots, rows = read_blocks(blocks, hours, prices, shares, slot)
     assert keeps_rules(slots, shares)
-    assert len(shares) > 14 or slots == preferred_slots(shares)
+    assert len(shares) > 14 or slots == preferred_slots(shares, "--everyone" in options)
     for line, (at, budget) in zip(totals.splitlines(), enumerate(budgets), strict=True):
         booked = [slots.get((at, skill), 0) * slot for skill in range(len(hours))]
         points = sum(amount * price for amount, price in zip(booked, prices))
@@ -200,8 +207,16 @@ def audit_bookings(rng, counts, budgets, ratings, slot):
         difference, _, side = found[6].rpartition(" ")
         assert side == ("under" if points < budget else "over" if points > budget else "exactly")
         assert read(difference) == abs(points - budget) if points != budget else not difference
-    csv = run(rng, hours, budgets, ratings, "--csv", "--book", spell(rng, slot))
+    csv = run(rng, hours, budgets, ratings, "--csv", "--book", spell(rng, slot), *options)
     assert csv == "charity,skill,slots,hours\n" + "".join(rows)
+    return slots
+
+
+def audit_everyone(rng, *market):
+    """Returns how many charities book something without --everyone, and how many with it."""
+    plain, slots = audit_bookings(rng, *market), audit_bookings(rng, *market, "--everyone")
+    assert served(slots) > served(plain) or slots == plain
+    return served(plain), served(slots)
 
 
 def generate(rng, charities, skills, top, denominators=(1, 1, 1, 2, 3)):
@@ -241,6 +256,22 @@ def main():
     counts = [rng.randint(1, 1000) * 10**30 for _ in range(30)]
     audit_bookings(rng, counts, budgets, ratings, Fraction(1, 10**30))
     audit_bookings(rng, [17] * 30, [3] * 1000, [[1] * 30] * 1000, Fraction(2))
+
+    # Uneven budgets and few slots, so that --everyone often helps, and often can't help them all.
+    seen = Counter()
+    for _ in range(300):
+        _, budgets, ratings = generate(rng, rng.randint(4, 9), rng.randint(1, 4), rng.choice([1, 2, 10]))
+        budgets = [rng.randint(1, rng.choice([10, 100])) for _ in budgets]
+        counts = [rng.randint(1, 8) for _ in ratings[0]]
+        before, after = audit_everyone(rng, counts, budgets, ratings, Fraction(4, rng.choice([1, 3])))
+        seen[after > before, after == len(budgets)] += 1
+    assert len(seen) == 4 and min(seen.values()) >= 10, seen
+
+    # At full size, 500 shares of 0.1 slots need every one of 500 shares of 1.9 to be rounded down.
+    wants = [at // 2 % 30 for at in range(1000)]
+    ratings = [[int(skill == wanted) for skill in range(30)] for wanted in wants]
+    counts = [wants.count(skill) for skill in range(30)]
+    assert audit_everyone(rng, counts, [19, 1] * 500, ratings, Fraction(2)) == (500, 1000)
 
 
 if __name__ == "__main__":
