@@ -11,7 +11,7 @@ import ./clearing { item }
 import ./fraction { Positive }
 import ./lemmas
 
-part proofs/rounding
+part proofs/avoiding, proofs/rounding
 
 pub data Cell { row: Size, column: Size }
 
@@ -274,7 +274,15 @@ fn Grid.add_to_row(edit self, row: Size, edit lacking: List<Size>, table: ProofO
 }
 
 // Rounds up a closed cell, and makes up for that along the path from its column to its row.
-fn Grid.raise(edit self, cell: Cell, steps: [Step?]) {
+fn Grid.raise(edit self, cell: Cell, steps: [Step?], table: ProofOnly<Table>) {
+  proved require @fits(table) and table.is_rounded_by(@is_up)
+  proved require table.has_cell(cell) and table.part(cell.row, cell.column) > 0
+  proved require mark(@is_open, cell.row, cell.column) == 0
+  proved require mark(@is_up, cell.row, cell.column) == 0
+  proved require @are_paths(steps, @rows() + cell.column) and distance_to(steps, cell.row) >= 0
+  claim @fits(table) and table.is_rounded_by(@is_up)
+  claim @has_raised(old self, cell)
+
   @flip_path(steps, @line_of_column(cell.column), cell.row)
   spec flipped = @is_up
   @is_up[cell.row][cell.column] = true
@@ -283,8 +291,17 @@ fn Grid.raise(edit self, cell: Cell, steps: [Step?]) {
 
 // Finds a row that was reached, and whose last cell could go up in place of an avoided one.
 fn Grid.find_stand_in(self, table: Table, steps: [Step?]) -> Size? {
+  proved require @fits(table) and steps.size == @crossings.size
+  claim if result is some(row) {
+    row < @rows() and @is_stand_in(table, steps, row)
+  } else {
+    every row in 0..@rows() { not @is_stand_in(table, steps, row) }
+  }
+
   last = table.columns - 1
   for row, is_avoided in table.avoids_last {
+    invariant every earlier in 0..row { not @is_stand_in(table, steps, earlier) }
+
     if is_avoided or steps[row] is none { continue }
     if not @is_up[row][last] and not table.parts[row][last].is_zero() { return row }
   }
@@ -295,17 +312,34 @@ fn Grid.find_stand_in(self, table: Table, steps: [Step?]) -> Size? {
 // Brings down avoided cells until no more can go, and returns the search that found that. Only they
 // are open in the last column, so each path from it starts by bringing one down.
 fn Grid.lower_avoided(edit self, table: Table) -> List<Step?> {
+  proved require @is_open_to_avoid(table) and table.is_rounded_by(@is_up)
+  claim @is_open_to_avoid(table) and table.is_rounded_by(@is_up)
+  claim result.size == @crossings.size and table.is_blocked(@is_up, result)
+
   last = table.columns - 1
   loop {
+    invariant @is_open_to_avoid(table) and table.is_rounded_by(@is_up)
+    decreases table.stand_ins_left(@is_up)
+
     steps = @search(@line_of_column(last))
-    row = @find_stand_in(table, steps) else return steps
-    @raise(Cell { row, column: last }, steps)
+    row = @find_stand_in(table, steps) else {
+      proof @ends_blocked(table, steps)
+      return steps
+    }
+
+    spec before = self
+    @raise(Cell { row, column: last }, steps, proof_only(table))
+    proof @uses_a_stand_in(before, table, Cell { row, column: last })
   }
 }
 
 // The cell has just one of its lines among those that were reached. Here the last column counts as
 // two: the avoided cells, which were reached, and the others, which weren't.
 fn is_on_edge(table: Table, steps: [Step?], row: Size, column: Size) -> Bool {
+  proved require row < table.parts.size and column < table.columns
+  proved require steps.size == table.parts.size + table.columns
+  claim result == (table.outwardness(steps, row, column) != 0)
+
   is_column_reached = if column == table.columns - 1 {
     table.avoids_last[row]
   } else {
@@ -318,16 +352,46 @@ fn is_on_edge(table: Table, steps: [Step?], row: Size, column: Size) -> Bool {
 // Leaves as few avoided cells up as it can, and closes just the cells that can't be flipped without
 // adding to them. Which of them stay up is left to the later choices.
 fn Grid.avoid(edit self, table: Table) {
+  proved require @is_open_for(table) and table.is_rounded_by(@is_up)
+  claim @fits(table) and table.is_rounded_by(@is_up) and table.has_fewest_misses(@is_up)
+  claim every rival: Rival {
+    if table.is_rounded_by(rival.is_up) {
+      @is_kept_by(rival.is_up) == (table.misses(rival.is_up) <= table.misses(@is_up))
+    }
+  }
+
   var trial = copy self
   for row, is_avoided in table.avoids_last {
+    invariant identical(trial.is_up, @is_up) and identical(trial.crossings, @crossings)
+    invariant every r in 0..@rows() {
+      every c in 0..@columns() {
+        mark(trial.is_open, r, c)
+          == if r < row and c == table.columns - 1 and not table.avoids(r) {
+            0
+          } else {
+            mark(@is_open, r, c)
+          }
+      }
+    }
+
     if not is_avoided { trial.is_open[row][table.columns - 1] = false }
   }
 
   steps = trial.lower_avoided(table)
-  @is_up = take trial.is_up
-  @is_open = List.filled_by(table.parts.size, row => List.filled_by(table.columns, column => {
+  is_open = List.filled_by(table.parts.size, row => List.filled_by(table.columns, column => {
     @is_open[row][column] and not is_on_edge(table, steps, row, column)
   }))
+
+  prove every row in 0..@rows() {
+    every column in 0..@columns() {
+      mark(is_open, row, column)
+        == if table.outwardness(steps, row, column) == 0 { mark(@is_open, row, column) } else { 0 }
+    }
+  }
+
+  @is_up = take trial.is_up
+  @is_open = is_open
+  proof @keeps_fewest_misses(table, steps)
 }
 
 // Rounds an open cell up if the other open ones can make up for that, and closes it either way.
@@ -351,7 +415,7 @@ fn Grid.settle(edit self, cell: Cell, table: ProofOnly<Table>) {
     return
   }
 
-  @raise(cell, steps)
+  @raise(cell, steps, table)
 }
 
 pub fn total(numbers: [Nat]) -> Nat {
@@ -429,7 +493,7 @@ pub fn choose(table: Table, order: [Cell]) -> List<List<Bool>> {
   for done, cell in order {
     // The grid is always a whole rounding, and the cells that are done never change again.
     invariant grid.fits(table) and table.is_rounded_by(grid.is_up)
-    invariant grid.has_settled(table, order, done)
+    invariant table.has_fewest_misses(grid.is_up) and grid.has_settled(table, order, done)
 
     spec before = grid
     grid.settle(cell, proof_only(table))

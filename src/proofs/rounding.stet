@@ -163,9 +163,29 @@ spec fn Grid.has_closed(self, before: Grid, cell: Cell) -> Bool {
     }
 }
 
+// The cell has gone up, and no other that's closed has changed.
+spec fn Grid.has_raised(self, before: Grid, cell: Cell) -> Bool {
+  identical(@is_open, before.is_open)
+    and identical(@crossings, before.crossings)
+    and mark(@is_up, cell.row, cell.column) == 1
+    and every row in 0..@rows() {
+      every column in 0..@columns() {
+        (row == cell.row and column == cell.column)
+          or mark(@is_open, row, column) == 1
+          or mark(@is_up, row, column) == mark(before.is_up, row, column)
+      }
+    }
+}
+
+// The closed cells rule out just the roundings that have more misses or made another choice.
 spec fn Grid.has_settled(self, table: Table, order: [Cell], count: Int) -> Bool {
-  (every at, cell in order { mark(@is_open, cell.row, cell.column) == one_if(at >= count) })
-    and every at in 0..count { table.is_up_if_it_can(@is_up, order, at) }
+  (every rival: Rival {
+    if table.is_rounded_by(rival.is_up) {
+      @is_kept_by(rival.is_up)
+        == (table.misses(rival.is_up) <= table.misses(@is_up)
+          and agree(rival.is_up, @is_up, order, count))
+    }
+  }) and every at in 0..count { table.is_up_if_it_can(@is_up, order, at) }
 }
 
 proof fn one_mark_changes(
@@ -412,7 +432,8 @@ proof fn Grid.stays_down(self, before: Grid, table: Table, steps: [Step?], cell:
 
 proof fn Grid.settles_one_more(self, before: Grid, table: Table, order: [Cell], done: Int) {
   require 0 <= done < order.size, table.is_listed_by(order)
-  require before.fits(table), table.is_rounded_by(before.is_up)
+  require before.fits(table), table.is_rounded_by(before.is_up), table.is_rounded_by(@is_up)
+  require table.has_fewest_misses(before.is_up)
   require before.has_settled(table, order, done), @has_closed(before, order[done])
   require every rival: Rival {
     if table.is_rounded_by(rival.is_up) and before.is_kept_by(rival.is_up) {
@@ -421,14 +442,28 @@ proof fn Grid.settles_one_more(self, before: Grid, table: Table, order: [Cell], 
     }
   }
 
-  claim @has_settled(table, order, done + 1)
+  claim table.has_fewest_misses(@is_up) and @has_settled(table, order, done + 1)
 
+  after = Rival { is_up: @is_up }
+  prove table.is_rounded_by(after.is_up) and before.is_kept_by(after.is_up)
+  prove table.misses(@is_up) == table.misses(before.is_up)
   prove agree(@is_up, before.is_up, order, done)
   prove every at in 0..done { table.is_up_if_it_can(@is_up, order, at) }
 
   prove every rival: Rival {
-    if table.is_rounded_by(rival.is_up) and agree(rival.is_up, @is_up, order, done) {
+    @is_kept_by(rival.is_up)
+      == (before.is_kept_by(rival.is_up)
+        and mark(rival.is_up, order[done].row, order[done].column)
+          == mark(@is_up, order[done].row, order[done].column))
+  }
+
+  prove every rival: Rival {
+    if table.is_rounded_by(rival.is_up) {
       before.is_kept_by(rival.is_up)
+        == (table.misses(rival.is_up) <= table.misses(@is_up)
+          and agree(rival.is_up, @is_up, order, done))
     }
   }
+
+  prove table.is_up_if_it_can(@is_up, order, done)
 }
