@@ -6,7 +6,7 @@ import ./market { Amount, Market }
 import ./lemmas
 import ./rounding { Cell, Rival, Table, in_column, in_row, lists, mark }
 
-part proofs/booking
+part proofs/booking, proofs/everyone
 
 // A charity books `slots[charity][skill]` slots of a skill, and each is `slot` hours long.
 pub data Bookings { slot: Amount, slots: List<List<Nat>> }
@@ -73,6 +73,8 @@ pub spec fn Bookings.keeps_rules(self, outcome: Outcome) -> Bool {
 
 // How many charities book nothing.
 pub spec fn Bookings.left_out(self, outcome: Outcome) -> Int {
+  claim result >= 0
+
   range_list(0, outcome.hours.size)
     .sum(charity => if @of_charity(outcome, charity) == 0 { 1 } else { 0 })
 }
@@ -233,12 +235,21 @@ fn leftovers_of(outcome: Outcome, slot: Amount, charity: Size, whole: Positive) 
 
 // The charity's shares add up to less than one slot.
 fn is_small(outcome: Outcome, slot: Amount, charity: Size, whole: Positive) -> Bool {
+  proved require charity < outcome.hours.size and whole.value() == one_slot(outcome, slot)
+  claim result == (shares_of_charity(outcome, slot, charity) < one_slot(outcome, slot))
+
+  proof sum_scaled(
+    range_list(0, outcome.prices.size),
+    slot.below(),
+    skill => item(outcome.hours[charity], skill),
+    skill => share(outcome, slot, charity, skill),
+  )
   rounding.total(outcome.hours[charity]).mul(slot.denominator).compare(whole) < 0
 }
 
 // A small charity books nothing if its spare is rounded up, so that's the cell to avoid.
 fn leftover_table(outcome: Outcome, slot: Amount, is_for_everyone: Bool) -> Table {
-  claim is_table_of(outcome, slot, result)
+  claim is_table_of(outcome, slot, result) and avoids_small(outcome, slot, result, is_for_everyone)
 
   whole: Positive = outcome.denominator.mul(slot.numerator)
   var parts = List<List<Nat>>()
@@ -332,6 +343,13 @@ pub fn book(outcome: Outcome, slot: Amount, is_for_everyone: Bool = false) -> Bo
   claim result.keeps_rules(outcome) and result.is_preferred(outcome, is_for_everyone)
   claim if is_for_everyone { result.leaves_fewest_out(outcome) }
 
+  // Nobody books a skill in which they have no share.
+  claim every charity in 0..outcome.hours.size {
+    every skill in 0..outcome.prices.size {
+      if received(outcome, charity, skill) == 0 { result.count(charity, skill) == 0 }
+    }
+  }
+
   table = leftover_table(outcome, slot, is_for_everyone)
   cells = cells_above_zero(table)
   order = in_order_of_choice(table, cells)
@@ -343,7 +361,57 @@ pub fn book(outcome: Outcome, slot: Amount, is_for_everyone: Bool = false) -> Bo
   bookings = Bookings { slot, slots }
   proof bookings.follows_rounding(outcome, table, is_up)
   proof bookings.follows_order(outcome, table, order, is_up, is_for_everyone)
+  proof if is_for_everyone { bookings.follows_avoiding(outcome, table, is_up) }
   bookings
+}
+
+// If any bookings that keep the rules give each small charity a slot, so do those for everyone, and
+// then nobody books nothing.
+pub proof fn Bookings.serve_everyone(self, outcome: Outcome, other: Bookings) {
+  require @keeps_rules(outcome), @leaves_fewest_out(outcome)
+  require other.slot == @slot, other.keeps_rules(outcome)
+  require every charity in 0..outcome.hours.size {
+    if shares_of_charity(outcome, @slot, charity) < one_slot(outcome, @slot) {
+      other.of_charity(outcome, charity) == 1
+    }
+  }
+
+  claim every charity in 0..outcome.hours.size {
+    if shares_of_charity(outcome, @slot, charity) < one_slot(outcome, @slot) {
+      @of_charity(outcome, charity) == 1
+    } else {
+      @of_charity(outcome, charity) >= 1
+    }
+  }
+
+  prove every charity in 0..outcome.hours.size { other.of_charity(outcome, charity) >= 1 }
+  prove other.left_out(outcome) == 0
+  prove @left_out(outcome) <= 0
+  prove every charity in 0..outcome.hours.size { @of_charity(outcome, charity) != 0 }
+}
+
+// Booking for everyone changes nothing unless it leaves fewer charities out. So it changes nothing
+// if every charity already books something.
+pub proof fn changes_only_to_serve_more(outcome: Outcome, slot: Amount) {
+  require has_whole_slots(outcome, slot)
+  claim book(outcome, slot, true).left_out(outcome) < book(outcome, slot, false).left_out(outcome)
+    or every charity in 0..outcome.hours.size {
+      every skill in 0..outcome.prices.size {
+        book(outcome, slot, true).count(charity, skill)
+          == book(outcome, slot, false).count(charity, skill)
+      }
+    }
+
+  (plain, fair) = (book(outcome, slot, false), book(outcome, slot, true))
+  if plain.left_out(outcome) <= fair.left_out(outcome) {
+    prove every charity in 0..outcome.hours.size {
+      every skill in 0..outcome.prices.size {
+        fair.count(charity, skill) == plain.count(charity, skill)
+      }
+    } by {
+      fair.chooses_alike(plain, outcome, charity, skill)
+    }
+  }
 }
 
 // Rounding never hands a charity a slot that's of no use to it, or worse value than another.

@@ -413,6 +413,7 @@ proof fn Bookings.follows_order(
   is_for_everyone: Bool,
 ) {
   require is_table_of(outcome, @slot, table), @is_marked_by(outcome, is_up)
+  require table.is_rounded_by(is_up), avoids_small(outcome, @slot, table, is_for_everyone)
   require table.is_listed_by(order), is_in_order(table, order)
   require every at in 0..order.size { table.is_up_if_it_can(is_up, order, at) }
   claim @is_preferred(outcome, is_for_everyone)
@@ -422,6 +423,7 @@ proof fn Bookings.follows_order(
       every skill in 0..outcome.prices.size {
         if other.slot == @slot
             and other.keeps_rules(outcome)
+            and (not is_for_everyone or other.left_out(outcome) <= @left_out(outcome))
             and @agrees_before(other, outcome, charity, skill) {
           other.count(charity, skill) <= @count(charity, skill)
         }
@@ -430,6 +432,8 @@ proof fn Bookings.follows_order(
   } by {
     other.comes_from_rounding(outcome, table)
     rival = other.as_rival(outcome, table)
+    @misses_are_left_out(outcome, table, is_up, is_for_everyone)
+    other.misses_are_left_out(outcome, table, rival.is_up, is_for_everyone)
     if order.find_where(cell => cell.row == charity and cell.column == skill) is some(at) {
       prove every earlier in 0..at { is_before(table, order[earlier], order[at]) }
       prove rounding.agree(rival.is_up, is_up, order, at)
