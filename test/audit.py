@@ -156,7 +156,8 @@ def preferred_slots(shares, is_for_everyone):
     """Tries every way of rounding, in the order of preference."""
     cells = sorted(shares, key=lambda cell: (-(shares[cell] % 1), cell))
     ways = [sorted({math.ceil(shares[cell]), math.floor(shares[cell])})[::-1] for cell in cells]
-    tries = (dict(zip(cells, counts)) for counts in itertools.product(*ways))
+    total = int(sum(shares.values()))
+    tries = (dict(zip(cells, counts)) for counts in itertools.product(*ways) if sum(counts) == total)
     allowed = (slots for slots in tries if keeps_rules(slots, shares))
     return max(allowed, key=served) if is_for_everyone else next(allowed)
 
