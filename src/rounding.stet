@@ -300,8 +300,6 @@ fn Grid.find_stand_in(self, table: Table, steps: [Step?]) -> Size? {
 
   last = table.columns - 1
   for row, is_avoided in table.avoids_last {
-    invariant every earlier in 0..row { not @is_stand_in(table, steps, earlier) }
-
     if is_avoided or steps[row] is none { continue }
     if not @is_up[row][last] and not table.parts[row][last].is_zero() { return row }
   }
@@ -349,8 +347,8 @@ fn is_on_edge(table: Table, steps: [Step?], row: Size, column: Size) -> Bool {
   is_column_reached != (steps[row] is not none)
 }
 
-// Leaves as few avoided cells up as it can, and closes just the cells that can't be flipped without
-// adding to them. Which of them stay up is left to the later choices.
+// Leaves as few avoided cells up as it can, and closes the cells on the edge of its last search,
+// since flipping one would add to them. Which avoided cells stay up is left to the later choices.
 fn Grid.avoid(edit self, table: Table) {
   proved require @is_open_for(table) and table.is_rounded_by(@is_up)
   claim @fits(table) and table.is_rounded_by(@is_up) and table.has_fewest_misses(@is_up)
@@ -362,18 +360,6 @@ fn Grid.avoid(edit self, table: Table) {
 
   var trial = copy self
   for row, is_avoided in table.avoids_last {
-    invariant identical(trial.is_up, @is_up) and identical(trial.crossings, @crossings)
-    invariant every r in 0..@rows() {
-      every c in 0..@columns() {
-        mark(trial.is_open, r, c)
-          == if r < row and c == table.columns - 1 and not table.avoids(r) {
-            0
-          } else {
-            mark(@is_open, r, c)
-          }
-      }
-    }
-
     if not is_avoided { trial.is_open[row][table.columns - 1] = false }
   }
 
@@ -493,6 +479,8 @@ pub fn choose(table: Table, order: [Cell]) -> List<List<Bool>> {
   for done, cell in order {
     // The grid is always a whole rounding, and the cells that are done never change again.
     invariant grid.fits(table) and table.is_rounded_by(grid.is_up)
+
+    // No path through the open cells changes how many avoided cells are up.
     invariant table.has_fewest_misses(grid.is_up) and grid.has_settled(table, order, done)
 
     spec before = grid

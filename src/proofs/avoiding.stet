@@ -66,8 +66,6 @@ proof fn Grid.ends_blocked(self, table: Table, steps: [Step?]) {
   require distance_to(steps, @rows() + table.columns - 1) >= 0
   require every row in 0..@rows() { not @is_stand_in(table, steps, row) }
   claim table.is_blocked(@is_up, steps)
-
-  @edge_is_blocked(steps)
 }
 
 // Adding up a table whose terms are never negative.
@@ -86,11 +84,6 @@ proof fn each_cell_is_zero(rows: Int, columns: Int, term: fn(Int, Int) -> Int, t
 
   if total == 0 {
     each_term_is_zero(rows, r => range_list(0, columns).sum(c => term(r, c)))
-    prove every r in 0..rows {
-      every c in 0..columns { term(r, c) == 0 }
-    } by {
-      each_term_is_zero(columns, column => term(r, column))
-    }
   } else if every r in 0..rows {
     every c in 0..columns { term(r, c) == 0 }
   } {

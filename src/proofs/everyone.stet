@@ -82,7 +82,6 @@ proof fn Bookings.follows_avoiding(self, outcome: Outcome, table: Table, is_up: 
   require table.has_fewest_misses(is_up)
   claim @leaves_fewest_out(outcome)
 
-  @misses_are_left_out(outcome, table, is_up, true)
   prove every other: Bookings {
     if other.slot == @slot and other.keeps_rules(outcome) {
       @left_out(outcome) <= other.left_out(outcome)

@@ -444,8 +444,6 @@ proof fn Grid.settles_one_more(self, before: Grid, table: Table, order: [Cell], 
 
   claim table.has_fewest_misses(@is_up) and @has_settled(table, order, done + 1)
 
-  after = Rival { is_up: @is_up }
-  prove table.is_rounded_by(after.is_up) and before.is_kept_by(after.is_up)
   prove table.misses(@is_up) == table.misses(before.is_up)
   prove agree(@is_up, before.is_up, order, done)
   prove every at in 0..done { table.is_up_if_it_can(@is_up, order, at) }
@@ -456,14 +454,4 @@ proof fn Grid.settles_one_more(self, before: Grid, table: Table, order: [Cell], 
         and mark(rival.is_up, order[done].row, order[done].column)
           == mark(@is_up, order[done].row, order[done].column))
   }
-
-  prove every rival: Rival {
-    if table.is_rounded_by(rival.is_up) {
-      before.is_kept_by(rival.is_up)
-        == (table.misses(rival.is_up) <= table.misses(@is_up)
-          and agree(rival.is_up, @is_up, order, done))
-    }
-  }
-
-  prove table.is_up_if_it_can(@is_up, order, done)
 }
