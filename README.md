@@ -73,11 +73,32 @@ exact, so they may be a fraction such as `5/3`.
     Youth Theatre,design,9,18
 
 If a wanted skill's hours aren't a whole number of slots, it names the first such skill and exits
-with 1. A missing or bad HOURS, or `--csv` without `--book`, exits with 2.
+with 1. A missing or bad HOURS, or `--csv` or `--everyone` without `--book`, exits with 2.
 
-At 1,000 charities and 30 skills, booking adds about a tenth of a second or less, even if HOURS has
-1,000 decimal places. With 10,000 places, writing the 60 MB of numbers takes about 4 seconds. The time
-grows with the square of the number of charities, to about 20 seconds for 30,000.
+At 1,000 charities and 30 skills, booking adds a few tenths of a second at most, with or without
+`--everyone`, even if HOURS has 1,000 decimal places. With 10,000 places, writing the 60 MB of numbers
+takes about 4 seconds. The time grows with the square of the number of charities, to about 20 seconds
+for 30,000.
+
+### A slot for everyone
+
+A charity is *small* if its shares add up to less than one slot, so rounding can leave it with
+nothing. With `--everyone` too, each small charity books one slot, of a skill in which it has a share.
+That comes ahead of anybody's leftover, so a larger charity is rounded down to make room. With
+`--book 4 --everyone`, a block that had 12 hours and 0 becomes:
+
+    design, in 3 slots of 4 hours:
+      Hospice: 8 hours, for a share of 10.8.
+      Library: 4 hours, for a share of 1.2.
+
+The shares are taken in the same order, and each is rounded up if the rules can still be kept with a
+slot for each small charity. So a small charity may not get the skill of its largest share. The option
+changes no price and no share, and changes nothing if every charity already books something.
+
+**There isn't always room for everyone,** because the three rules still hold. If shares of 2.7, 0.1 and
+0.2 divide three slots, the first can't go below 2, which leaves one slot for two small charities. Then
+as many as possible get a slot, and the order of the shares decides which. The command still exits
+with 0, so look for a charity that "books 0 hours", or has no row in the CSV.
 
 ## How far you can trust it
 
@@ -107,8 +128,12 @@ The proofs start at a sheet's cells, and stop where the numbers are put into sen
 - They keep the three rules above, so each booking and each charity's total is less than one slot from
   its share. A wanted skill's bookings add up to just the hours on offer, and no other is booked.
 - A share is rounded down only if no bookings that keep the rules, and make the same earlier choices,
-  round it up.
-- Nobody books a skill that's of no use to them, or worse value than another.
+  round it up. With `--everyone`, bookings that leave more charities with nothing don't count.
+- With `--everyone`, no bookings that keep the rules leave fewer charities with nothing. If any give
+  each small charity a slot, then each small charity books exactly one, and every other at least one.
+- `--everyone` changes no booking unless it leaves fewer charities with nothing.
+- Nobody books a skill in which they have no share, or one that's of no use to them, or worse value
+  than another.
 - The hours of each booking, and each charity's total hours and points, are worked out exactly.
 
 **Proved** of the numbers (src/fraction.stet, src/clearing.stet, src/numerals.stet):
@@ -120,7 +145,8 @@ The proofs start at a sheet's cells, and stop where the numbers are put into sen
 - Every sheet that splits into valid cells gets a report, unless the input can't be read or the
   output can't be written. It's written from just that sheet's market, and is printed whole.
 - With `--book`, such a sheet gets its bookings in the same way, just when every wanted skill's hours
-  are whole slots. A sheet that's refused prints nothing on standard output.
+  are whole slots. They round the auction's own shares, with or without `--everyone`. A sheet that's
+  refused prints nothing on standard output.
 - What's printed depends only on the text that was read and the options, so the same sheet gets the
   same hours and the same bookings, even in a tie.
 
