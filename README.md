@@ -105,17 +105,19 @@ with 0, so look for a charity that "books 0 hours", or has no row in the CSV.
 The proofs start at a sheet's cells, and stop where the numbers are put into sentences or CSV rows.
 
 **Proved** of reading the sheet (src/sheet.stet, src/numerals.stet):
-- Once it's split into cells, a sheet is accepted just when it's valid. The market then has exactly
-  its names, hours, budgets and ratings.
+- Once it's split into cells, a sheet is accepted if it's *valid*, and otherwise refused. A valid sheet
+  has the layout shown above, no blank or repeated name, hours and budgets above 0, and a rating above
+  0 from each charity.
+- The auction gets exactly the sheet's names, hours, budgets and ratings.
 
-**Proved** of the auction, for every market (src/auction.stet, with the rules in src/clearing.stet):
-- It ends, without a panic, and with an outcome that keeps these rules. They're checked again on
-  every run, before anything is printed.
+**Proved** of the prices and shares, for every valid sheet (src/auction.stet, src/clearing.stet):
+- The auction ends, without a crash, and keeps the next three rules. They're checked again on every
+  run, before anything is printed.
 - Each charity spends exactly its budget.
 - Every hour of a wanted skill is given out exactly once. Any other skill is free, and nobody gets it.
 - Nobody receives a skill when another would give them more usefulness per point.
 
-**Proved** of every outcome that keeps those rules:
+**Proved** to follow from those rules:
 - No other prices would keep them (src/unique_prices.stet). Multiplying all the ratings in one
   charity's row by the same positive number changes no price (src/scaled_sheets.stet).
 - Every charity receives something, and could afford nothing more useful. None would rather have the
@@ -124,13 +126,19 @@ The proofs start at a sheet's cells, and stop where the numbers are put into sen
   worse value, or it ties with the best. The usefulness per point and the break-even price that are
   worked out for it are right (src/reasons.stet).
 
+Those two lists are about the exact shares. After rounding to slots, a charity may be over or under its
+budget, have nothing, or have less than an identical charity.
+
 **Proved** of the bookings (src/booking.stet, src/rounding.stet):
-- They keep the three rules above, so each booking and each charity's total is less than one slot from
-  its share. A wanted skill's bookings add up to just the hours on offer, and no other is booked.
-- A share is rounded down only if no bookings that keep the rules, and make the same earlier choices,
-  round it up. With `--everyone`, bookings that leave more charities with nothing don't count.
-- With `--everyone`, no bookings that keep the rules leave fewer charities with nothing. If any give
-  each small charity a slot, then each small charity books exactly one, and every other at least one.
+- They keep the three rules under "Booking whole slots". So each booking and each charity's total is
+  less than one slot from its share. A wanted skill's bookings add up to exactly the hours on offer,
+  and no other skill is booked.
+- The shares are taken in the order given there. Each is rounded up unless, after the earlier choices,
+  that would break a booking rule or, with `--everyone`, leave more charities with nothing.
+- With `--everyone`, as few charities book nothing as the booking rules allow. If they allow a slot for
+  each small charity, each books exactly one, and every other charity at least one. That's for the
+  shares that the auction chose. When skills tie, another order of the sheet's rows can give other
+  shares, which may serve more charities.
 - `--everyone` changes no booking unless it leaves fewer charities with nothing.
 - Nobody books a skill in which they have no share, or one that's of no use to them, or worse value
   than another.
@@ -142,11 +150,11 @@ The proofs start at a sheet's cells, and stop where the numbers are put into sen
   The value marked "about" is then correctly rounded, to at least two places and three digits.
 
 **Proved** of the command (src/main.stet):
-- Every sheet that splits into valid cells gets a report, unless the input can't be read or the
-  output can't be written. It's written from just that sheet's market, and is printed whole.
-- With `--book`, such a sheet gets its bookings in the same way, just when every wanted skill's hours
-  are whole slots. They round the auction's own shares, with or without `--everyone`. A sheet that's
-  refused prints nothing on standard output.
+- Every valid sheet gets a report on its own market, printed whole, unless the input can't be read or
+  the output can't be written.
+- With `--book`, it's refused if a wanted skill's hours aren't whole slots, and otherwise gets its
+  bookings in the same way. They round the auction's own shares, with or without `--everyone`.
+- A sheet that's refused prints nothing on standard output.
 - What's printed depends only on the text that was read and the options, so the same sheet gets the
   same hours and the same bookings, even in a tie.
 
@@ -156,6 +164,7 @@ out of memory, or out of stack in the library that multiplies and divides long n
 **Only tested:** the command line, reading the input, splitting the CSV text into trimmed cells, which
 names count as blank or the same, how names are printed, the messages about mistakes, and the words and
 layout of the report, the bookings and their CSV. That includes covering every charity and skill, which
-number goes where, a block's count of slots, and the difference from a budget. test/audit.py reads the
-printed reports and bookings of hundreds of generated markets, and checks every number in them against
-the rules, with arithmetic of its own.
+number goes where, a block's count of slots, and the difference from a budget. It's also only tested
+that the report and the bookings show the same shares when skills tie. test/audit.py reads the printed
+reports and bookings of hundreds of generated markets, and checks every number in them against the
+rules, with arithmetic of its own.
