@@ -503,3 +503,22 @@ test "the help explains the options" with scenarios {
       .contains(each("--book HOURS  print bookings", "--csv  ", "--everyone  "))
   })
 }
+
+const delete_totals = "so delete the totals, or else use a fuller name"
+
+test "a spreadsheet's totals are refused, whatever the options" with scenarios {
+  row = "{spring.utf8_lossy()}Total,300,15,11,20\n"
+  column = """
+    charity,budget,design,legal,GRAND  total
+    hours,,8,4,12
+    Hospice,10,1,2,3
+    Library,10,3,1,4
+    """
+  with_tool(() => {
+    options = each("", "--book 2", "--book 2 --csv --everyone")
+    expect run_command(options, input: row)
+      == failure(1, "line 7: the charity Total looks like a total, {delete_totals}")
+    expect run_command(options, input: column)
+      == failure(1, "line 1: the skill GRAND  total looks like a total, {delete_totals}")
+  })
+}
