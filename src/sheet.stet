@@ -16,6 +16,9 @@ pub const first_skill_column = 2
 // The header and the hours come first.
 pub const first_charity_row = 2
 
+// What a spreadsheet calls a row or a column of totals.
+const total_labels: List<Text> = ["Total", "Totals", "Subtotal", "Grand Total", "Sum"]
+
 pub data Mistake { line: Size, message: Text }
 
 pub data Row { line: Size, cells: List<Text> }
@@ -65,12 +68,17 @@ spec fn Row.has_name(self, column: Int) -> Bool {
   @cell(column) != "" and not naming.is_blank(@cells[column])
 }
 
+spec fn Row.is_total(self, column: Int) -> Bool {
+  any label in total_labels { naming.key(label) == @name_key(column) }
+}
+
 spec fn are_valid_skills(header: Row, offer: Row) -> Bool {
   offer.has_label(0, "hours")
     and offer.has_label(1, "")
     and offer.cells.size == header.cells.size
     and every column in first_skill_column..header.cells.size {
       header.has_name(column)
+        and not header.is_total(column)
         and is_amount(offer.cell(column))
         and every earlier in first_skill_column..column {
           header.name_key(earlier) != header.name_key(column)
@@ -81,6 +89,7 @@ spec fn are_valid_skills(header: Row, offer: Row) -> Bool {
 spec fn is_valid_charity(row: Row) -> Bool {
   skills = row.cells.size - first_skill_column
   row.has_name(0)
+    and not row.is_total(0)
     and is_amount(row.cell(1))
     and (every skill in 0..skills { meaning(row.for_skill(skill)) is not none })
     and (any skill in 0..skills { is_amount(row.for_skill(skill)) })

@@ -154,3 +154,37 @@ test "two names are accepted just when a reader can see both, and tell them apar
 
   expect mistake_in(text).ends_with(ending)
 }
+
+// Types the name in capitals, or with a wider or an invisible character, wherever the slips say.
+fn retyped(name: Str, slips: [u8]) -> Text {
+  var typed = ""
+  for at, char in name.char_list() {
+    typed += match (slips.get(at) else 0) % 4 {
+      0 => "{char}"
+      1 => unicode.upper("{char}")
+      2 => unicode.lower("{char}\u{200b}")
+      else => if char == ' ' { "\u{a0} " } else { "\u{200f}{char}" }
+    }
+  }
+
+  typed
+}
+
+test "a total is refused however it's typed and wherever it is, but not a fuller name" (
+  slips: List<u8>,
+) {
+  label = retyped(each("Total", "Totals", "Subtotal", "Grand Total", "Sum"), slips)
+  name = each(label, "{label} Sports", "In {label}", "{label}mit")
+  (text, start) = each(
+    (top + "{name},1,1,1\nA,1,1,1", "3: the charity"),
+    (top + "A,1,1,1\n{name},1,1,1", "4: the charity"),
+    ("charity,budget,{name},b\nhours,,1,1\nA,1,1,1", "1: the skill"),
+    ("charity,budget,a,{name}\nhours,,1,1\nA,1,1,1", "1: the skill"),
+  )
+
+  if name == label {
+    expect mistake_in(text).starts_with("{start} {name} looks like a total")
+  } else {
+    expect mistake_in(text) == "no mistake"
+  }
+}
