@@ -46,6 +46,8 @@ off its budget.
 - Two skills, or two charities, can't have names that would differ in the report only by case, by the
   kind or number of spaces between words, or by invisible characters. A name must be visible.
   Letters that only look alike, such as a Latin and a Cyrillic "a", make different names.
+- A name is compared with the labels for totals just as with other names. So "Sub-total" and "Total:"
+  aren't noticed, and nor is a heading with a line break between "Grand" and "Total".
 - The sheet is UTF-8 and separated by commas. Spaces around a cell, rows of empty cells, and the case
   of "charity", "budget" and "hours" are ignored. Only plain spaces and tabs may stand outside a
   cell's quotes. Other kinds of export are refused: semicolons, other encodings, lines that end in a

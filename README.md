@@ -44,6 +44,12 @@ Longer numbers make the exact prices longer. At 1,000 and 30, ratings of 16 digi
 seconds and give a 58 MB report, and budgets that are fractions with many different denominators
 take more than a minute.
 
+## Names
+
+A sheet is refused if a charity or a skill is named Total, Totals, Subtotal, Grand Total or Sum, in any
+case or spacing. Delete the totals, or else use a fuller name, such as "Total Sports". Only the name is
+looked at, so **totals under any other label aren't noticed**, and are taken for a charity or a skill.
+
 ## Booking whole slots
 
 `--book HOURS` prints bookings in place of the report. HOURS is one slot's length, a number above 0
@@ -106,8 +112,8 @@ The proofs start at a sheet's cells, and stop where the numbers are put into sen
 
 **Proved** of reading the sheet (src/sheet.stet, src/numerals.stet):
 - Once it's split into cells, a sheet is accepted if it's *valid*, and otherwise refused. A valid sheet
-  has the layout shown above, no blank or repeated name, hours and budgets above 0, and a rating above
-  0 from each charity.
+  has the layout shown above, no name that's blank, repeated or one of the five labels for totals, hours
+  and budgets above 0, and a rating above 0 from each charity.
 - The auction gets exactly the sheet's names, hours, budgets and ratings.
 
 **Proved** of the prices and shares, for every valid sheet (src/auction.stet, src/clearing.stet):

@@ -137,7 +137,8 @@ fn Row.check_width(self, header: Row) {
 
 fn Row.name(self, column: Size, kind: Str, edit taken: Set<Text>) -> Text {
   proved require column < @cells.size
-  claim succeeds == (@has_name(column) and not (old taken).has(@name_key(column)))
+  claim succeeds
+    == (@has_name(column) and not @is_total(column) and not (old taken).has(@name_key(column)))
   claim if succeeds {
     result == @cell(column) and every key: Text {
       taken.has(key) == ((old taken).has(key) or key == @name_key(column))
@@ -146,7 +147,13 @@ fn Row.name(self, column: Size, kind: Str, edit taken: Set<Text>) -> Text {
 
   name = @cells[column]
   if naming.is_blank(name) { fail @mistake("a {kind} has no name") }
-  if not taken.add(naming.key(name)) { fail @mistake("the {kind} {name} is listed twice") }
+  name_key = naming.key(name)
+  if total_labels.any(label => naming.key(label) == name_key) {
+    advice = "delete the totals, or else use a fuller name"
+    fail @mistake("the {kind} {name} looks like a total, so {advice}")
+  }
+
+  if not taken.add(name_key) { fail @mistake("the {kind} {name} is listed twice") }
   name
 }
 
