@@ -36,6 +36,8 @@ fn failure(exit_code: u8, message: Str) -> CommandResult {
   CommandResult { exit_code, stderr: "volunteer-market: {message}\n" }
 }
 
+fn no_slot_for(name: Str) -> Text { "volunteer-market: no slot is left for {name}\n" }
+
 test "reads a file or standard input" with scenarios {
   with_tool(() => {
     expect run_command("in.csv") == CommandResult { stdout: small_report }
@@ -493,7 +495,8 @@ test "--everyone still books a sheet that has no room for every small charity" w
 
     """
   with_tool(() => {
-    expect run_command("--book 1 --everyone", input: input) == CommandResult { stdout: bookings }
+    expect run_command("--book 1 --everyone", input: input)
+      == CommandResult { stdout: bookings, stderr: no_slot_for("Library") }
   })
 }
 
@@ -520,5 +523,15 @@ test "a spreadsheet's totals are refused, whatever the options" with scenarios {
       == failure(1, "line 7: the charity Total looks like a total, {delete_totals}")
     expect run_command(options, input: column)
       == failure(1, "line 1: the skill GRAND  total looks like a total, {delete_totals}")
+  })
+}
+
+test "--everyone warns of a charity that has no row in the CSV" with scenarios {
+  input = "charity,budget,design\nhours,,12\nHospice,27,1\nLibrary,1,1\nZoo,2,1\n"
+  with_tool(() => {
+    expect run_command("--book 4 --everyone --csv", input: input) == CommandResult {
+      stdout: "charity,skill,slots,hours\nHospice,design,2,8\nZoo,design,1,4\n",
+      stderr: no_slot_for("Library"),
+    }
   })
 }
