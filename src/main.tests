@@ -535,3 +535,29 @@ test "--everyone warns of a charity that has no row in the CSV" with scenarios {
     }
   })
 }
+
+type Budget = Int where 1 <= it <= 30
+type Applicant { budget: Budget, wants_legal: Bool }
+type Applicants = List<Applicant> where 1 <= it.size <= 8
+
+// The last charity's name is too long for a line of a log.
+test "the warnings name just those who book nothing, in order and as the report does" (
+  applicants: Applicants,
+) with scenarios {
+  var input = "charity,budget,design,legal\nhours,,2,1\n"
+  for at, applicant in applicants {
+    ratings = if applicant.wants_legal { "1,2" } else { "1,0" }
+    input += "\"{9 - at}, \"\"é\"\"\\\u{1b}\u{200f}\",{applicant.budget},{ratings}\n"
+  }
+
+  input += "={"long ".repeat(300)}name,1,1,0\n"
+  with_tool(() => {
+    totals = run_command("--book 1 --everyone", input: input).stdout.lines().map(line => Text(line))
+    left_out = totals.filter(line => line.contains(" books 0 hours"))
+    warnings = left_out.map(line => no_slot_for(line.cut_text(" books ").0)).join("")
+    form = each("", "--csv")
+    for_everyone = run_command("--book 1 --everyone {form}", input: input)
+    expect (for_everyone.exit_code, for_everyone.stderr) == (0, warnings)
+    expect run_command("--book 1 {form}", input: input).stderr == ""
+  })
+}

@@ -73,8 +73,8 @@ def run(rng, hours, budgets, ratings, *options):
     rows += [[f"c{at}", *cells([budget, *ratings[at]])] for at, budget in enumerate(budgets)]
     sheet = "".join(",".join(row) + "\n" for row in rows)
     return subprocess.run(
-        [os.environ["PROGRAM"], *options], input=sheet, text=True, stdout=subprocess.PIPE, check=True
-    ).stdout
+        [os.environ["PROGRAM"], *options], input=sheet, text=True, capture_output=True, check=True
+    )
 
 
 def audit_reason(reason, rating, price, best):
@@ -115,10 +115,10 @@ def audit_charity(section, at, budget, ratings, prices):
 
 def audit(rng, hours, budgets, ratings):
     """Returns the prices."""
-    report = run(rng, hours, budgets, ratings)
+    report = run(rng, hours, budgets, ratings).stdout
 
     # Even in a tie, another run gives the same hours, however the numbers are spelled.
-    assert run(rng, hours, budgets, ratings) == report
+    assert run(rng, hours, budgets, ratings).stdout == report
     table, *sections = report.split("\n\n")
     rows = [PRICE.fullmatch(line) for line in table.splitlines()[1:]]
     assert [(int(row[1]), read(row[2])) for row in rows] == list(enumerate(hours))
@@ -187,7 +187,7 @@ def read_blocks(blocks, hours, prices, shares, slot):
 def audit_bookings(rng, counts, budgets, ratings, slot, *options):
     """Each skill has that count of slots on offer. Returns the slots that are booked."""
     hours = [count * slot for count in counts]
-    table, *sections = run(rng, hours, budgets, ratings).split("\n\n")
+    table, *sections = run(rng, hours, budgets, ratings).stdout.split("\n\n")
     prices = [read(PRICE.fullmatch(line)[3]) for line in table.splitlines()[1:]]
     shares = {
         (at, int(found[3])): read(found[1]) / slot
@@ -195,7 +195,7 @@ def audit_bookings(rng, counts, budgets, ratings, slot, *options):
         for found in PURCHASE.finditer(section)
     }
     printed = run(rng, hours, budgets, ratings, *options, "--book", spell(rng, slot))
-    *blocks, totals = printed.split("\n\n")
+    *blocks, totals = printed.stdout.split("\n\n")
     slots, rows = read_blocks(blocks, hours, prices, shares, slot)
     assert keeps_rules(slots, shares)
     assert len(shares) > 14 or slots == preferred_slots(shares, "--everyone" in options)
@@ -209,7 +209,10 @@ def audit_bookings(rng, counts, budgets, ratings, slot, *options):
         assert side == ("under" if points < budget else "over" if points > budget else "exactly")
         assert read(difference) == abs(points - budget) if points != budget else not difference
     csv = run(rng, hours, budgets, ratings, "--csv", "--book", spell(rng, slot), *options)
-    assert csv == "charity,skill,slots,hours\n" + "".join(rows)
+    assert csv.stdout == "charity,skill,slots,hours\n" + "".join(rows)
+    left_out = sorted(set(range(len(budgets))) - {at for (at, _), count in slots.items() if count})
+    warnings = "".join(f"volunteer-market: no slot is left for c{at}\n" for at in left_out)
+    assert printed.stderr == csv.stderr == (warnings if "--everyone" in options else "")
     return slots
 
 
