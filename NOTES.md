@@ -1,13 +1,5 @@
 # Notes
 
-## Open questions about the spec
-- **What should `--everyone` do when there's no slot for each small charity?** The ticket takes it
-  that there always is. But with shares of 2.8, 0.1 and 0.1 slots, serving both small charities would
-  leave the first with 1, against rule 11. With shares of 0.5 and 0.5, there's only one slot. Refusing
-  the sheet would break rule 12. So for now those rules stand, and as many small charities get a slot
-  as they allow (rule 13). The command still exits with 0 and gives no warning: a charity that's left
-  out "books 0 hours", and has no row in the CSV. Should it warn, or take more from a larger charity?
-
 ## Rules that must always hold
 The first five are about the market's exact shares. Bookings round those, which can move a charity
 off its budget.
@@ -32,6 +24,7 @@ off its budget.
 14. If every charity books something without `--everyone`, the option changes nothing.
 15. `--everyone` changes no price and no share.
 16. Nobody books a skill in which they have no share.
+17. With `--everyone`, the warnings name exactly the charities that book nothing.
 
 ## Other rules that a user would notice
 - A budget of 0, a skill with 0 hours and a charity that rates every skill 0 are each refused, with a
@@ -61,5 +54,7 @@ off its budget.
   Arabic text are left out.
 - A wrong argument is reported before the sheet is read, and a mistake in the sheet before hours that
   aren't whole slots. HOURS is just the number, with no spaces around it.
+- The warnings of `--everyone` follow the bookings, so that they're the last thing on a terminal. There
+  are none if the bookings can't all be written, and then the exit code isn't 0.
 - In the bookings' CSV, hours are a decimal if their decimals end, and otherwise a fraction in lowest
   terms. Just the names with a comma or a quote are quoted.

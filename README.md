@@ -104,7 +104,10 @@ changes no price and no share, and changes nothing if every charity already book
 **There isn't always room for everyone,** because the three rules still hold. If shares of 2.7, 0.1 and
 0.2 divide three slots, the first can't go below 2, which leaves one slot for two small charities. Then
 as many as possible get a slot, and the order of the shares decides which. The command still exits
-with 0, so look for a charity that "books 0 hours", or has no row in the CSV.
+with 0, but it writes a line on standard error for each charity that books nothing, in the sheet's
+order, with or without `--csv`. There's no such line without `--everyone`.
+
+    volunteer-market: no slot is left for Library
 
 ## How far you can trust it
 
@@ -160,6 +163,8 @@ budget, have nothing, or have less than an identical charity.
   the output can't be written.
 - With `--book`, it's refused if a wanted skill's hours aren't whole slots, and otherwise gets its
   bookings in the same way. They round the auction's own shares, with or without `--everyone`.
+- With `--everyone`, the list of charities to warn about is exactly those that book nothing, each once
+  and in the sheet's order. Without it, the list is empty. Writing a line for each is only tested.
 - A sheet that's refused prints nothing on standard output.
 - What's printed depends only on the text that was read and the options, so the same sheet gets the
   same hours and the same bookings, even in a tie.

@@ -169,6 +169,20 @@ pub fn Bookings.total_hours(self, charity: Size) -> Fraction {
   Fraction.whole(rounding.total(@slots[charity])).mul(@slot)
 }
 
+// Returns the charities that book nothing, in the sheet's order.
+pub fn Bookings.with_nothing(self) -> List<Size> {
+  claim every at in 1..result.size { result[at - 1] < result[at] }
+  claim every charity in result { charity < @slots.size }
+  claim every charity, row in @slots { result.has(charity) == row.all(count => count.is_zero()) }
+
+  var charities = List<Size>()
+  for charity, row in @slots {
+    if row.all(count => count.is_zero()) { charities.push(charity) }
+  }
+
+  charities
+}
+
 // What a charity's booked hours cost at the market's prices.
 pub fn Bookings.points(self, outcome: Outcome, charity: Size) -> Fraction {
   proved require @fits(outcome) and charity < @slots.size

@@ -57,6 +57,13 @@ pub fn write(market: Market, outcome: Outcome, bookings: Bookings) -> Text {
   output
 }
 
+// The printed names of the charities that book nothing.
+pub fn names_left_out(market: Market, bookings: Bookings) -> List<Text> {
+  proved require bookings.slots.size == market.charities.size
+
+  bookings.with_nothing().map(at => naming.printable(market.charities[at].name))
+}
+
 fn csv_cell(name: Str) -> Text {
   printed = naming.printable(name)
   if printed.has(',') or printed.has('"') { "\"{printed.replace("\"", "\"\"")}\"" } else { printed }

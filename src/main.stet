@@ -26,7 +26,7 @@ import ./sheet
 //
 // With --everyone too, a charity whose shares add up to less than one slot books one, and a larger
 // charity is rounded down to make room. If rounding can't free enough slots, as few charities as
-// possible go without.
+// possible go without, and each of them is named on standard error.
 data Options {
   file: cli.FileOrDash?,
   book: Slot?,     // print bookings in slots of this many hours, in place of the report
@@ -53,6 +53,9 @@ Slot is FromText {
 // A wanted skill's hours aren't a whole number of slots.
 data Uneven { message: Text }
 
+// What to print, and the names of the charities to warn about.
+data Output { text: Text, left_out: List<Text> = [] }
+
 table Failure | exit_code: u8 {
   bad_sheet   | 1
   unreadable  | 2
@@ -61,6 +64,12 @@ table Failure | exit_code: u8 {
 
 fn Failure.report(self, message: Str) -> u8 {
   io.report(@exit_code, "volunteer-market: {system.unquoted_line(message)}")
+}
+
+fn warn_of(left_out: [Text]) {
+  for name in left_out {
+    Log.line("volunteer-market: no slot is left for {system.unquoted_line(name)}")
+  }
 }
 
 fn read_input(file: cli.FileOrDash?) -> List<u8> { io.reader_or_stdin(file?.path()).read_all() }
@@ -82,7 +91,7 @@ fn report_for(text: Str) -> Text uses nothing {
   report.write(market, auction.clear(market))
 }
 
-fn bookings_for(text: Str, slot: Amount, is_csv: Bool, is_for_everyone: Bool = false) -> Text
+fn bookings_for(text: Str, slot: Amount, is_csv: Bool, is_for_everyone: Bool = false) -> Output
     uses nothing {
   // Every valid sheet gets its bookings, unless a wanted skill's hours aren't whole slots.
   claim terminates
@@ -105,16 +114,28 @@ fn bookings_for(text: Str, slot: Amount, is_csv: Bool, is_for_everyone: Bool = f
         bookings.books_every_hour(market, outcome)
           and if is_csv {
             any booking_report.write_csv(m, b) returned written {
-              m == market and b == bookings and written == result
+              m == market and b == bookings and written == result.text
             }
           } else {
             any booking_report.write(m, o, b) returned written {
-              m == market and o == outcome and b == bookings and written == result
+              m == market and o == outcome and b == bookings and written == result.text
             }
           }
       }
     }
   }
+
+  // With --everyone, the warnings are for those who book nothing in them. Otherwise there are none.
+  claim if succeeds and is_for_everyone {
+    any booking.book(_, _, _) returned bookings {
+      any auction.clear(market) returned _ {
+        result.left_out
+          == bookings.with_nothing().map(at => naming.printable(market.charities[at].name))
+      }
+    }
+  }
+
+  claim if succeeds and not is_for_everyone { result.left_out.is_empty() }
 
   market = sheet.read_market(text)
   if booking.first_uneven_skill(market, slot) is some(at) {
@@ -128,11 +149,17 @@ fn bookings_for(text: Str, slot: Amount, is_csv: Bool, is_for_everyone: Bool = f
   proof booking.shares_are_whole_slots(market, outcome, slot)
   bookings = booking.book(outcome, slot, is_for_everyone)
   proof bookings.leaves_no_hour(market, outcome)
-  if is_csv { return booking_report.write_csv(market, bookings) }
-  booking_report.write(market, outcome, bookings)
+  Output {
+    text: if is_csv {
+      booking_report.write_csv(market, bookings)
+    } else {
+      booking_report.write(market, outcome, bookings)
+    },
+    left_out: if is_for_everyone { booking_report.names_left_out(market, bookings) } else { [] },
+  }
 }
 
-fn output_for(text: Str, book: Slot?, is_csv: Bool, is_for_everyone: Bool) -> Text uses nothing {
+fn output_for(text: Str, book: Slot?, is_csv: Bool, is_for_everyone: Bool) -> Output uses nothing {
   claim fails
     == if book is some(slot) {
       bookings_for(text, slot.hours, is_csv, is_for_everyone) fails
@@ -145,14 +172,14 @@ fn output_for(text: Str, book: Slot?, is_csv: Bool, is_for_everyone: Bool) -> Te
       == if book is some(slot) {
         bookings_for(text, slot.hours, is_csv, is_for_everyone)
       } else {
-        report_for(text)
+        Output { text: report_for(text) }
       }
   }
 
   if book is some(slot) {
     bookings_for(text, slot.hours, is_csv, is_for_everyone)
   } else {
-    report_for(text)
+    Output { text: report_for(text) }
   }
 }
 
@@ -163,9 +190,15 @@ fn print_report(file: cli.FileOrDash?, book: Slot?, is_csv: Bool, is_for_everyon
     any read_input(from) returned input {
       from == file
         and input.utf8() is some(text)
-        and io.printed() == output_for(text, book, is_csv, is_for_everyone)
+        and io.printed() == output_for(text, book, is_csv, is_for_everyone).text
+        and any warn_of(names) returned _ {
+          names == output_for(text, book, is_csv, is_for_everyone).left_out
+        }
     }
   }
+
+  // The warnings come once, and only with the whole output.
+  claim warn_of.calls.size == if result == 0 { 1 } else { 0 }
 
   // Any other exit code has its own cause, so a valid sheet is never turned away.
   claim match result {
@@ -190,10 +223,11 @@ fn print_report(file: cli.FileOrDash?, book: Slot?, is_csv: Bool, is_for_everyon
     }
   }
 
-  io.with_stdout(add => add(output)) catch e {
+  io.with_stdout(add => add(output.text)) catch e {
     return Failure.lost_output.report("the output is incomplete: {e}")
   }
 
+  warn_of(output.left_out)
   0
 }
 

@@ -272,8 +272,8 @@ test "a slot's length has to be a number above 0" with scenarios {
 test "the bookings spell names as the report does" {
   input = "charity,budget,a\u{1b}\u{200f},b\u{1b}\nhours,,1,1\n\"B\nC\u{200f}\",1,1,0"
   hour = fraction.Fraction.whole(fraction.one())
-  expect bookings_for(input, hour, is_csv: true).lines()[1..] == ["B\u{fffd}C,a\u{fffd},1,1"]
-  expect bookings_for(input, hour, is_csv: false).lines() == [
+  expect bookings_for(input, hour, is_csv: true).text.lines()[1..] == ["B\u{fffd}C,a\u{fffd},1,1"]
+  expect bookings_for(input, hour, is_csv: false).text.lines() == [
     "a\u{fffd}, in 1 slot of 1 hour:",
     "  B\u{fffd}C: 1 hour, for a share of 1.",
     "",
