@@ -561,3 +561,11 @@ test "the warnings name just those who book nothing, in order and as the report 
     expect run_command("--book 1 {form}", input: input).stderr == ""
   })
 }
+
+test "two stray quotes don't merge charities, whatever the options" with scenarios {
+  input = "charity,budget,design\nhours,,12\nFarm,10,1\n\"Hospice,10,1\nLibrary,10,1\nZoo\",10,1\n"
+  with_tool(() => {
+    expect run_command(each("", "--book 2", "--book 2 --csv"), input: input)
+      == failure(1, "line 4: a charity's name has a line break, so a quote may be misplaced")
+  })
+}
