@@ -90,6 +90,7 @@ spec fn is_valid_charity(row: Row) -> Bool {
   skills = row.cells.size - first_skill_column
   row.has_name(0)
     and not row.is_total(0)
+    and (every byte in row.cell(0) { byte != '\n' and byte != '\r' })
     and is_amount(row.cell(1))
     and (every skill in 0..skills { meaning(row.for_skill(skill)) is not none })
     and (any skill in 0..skills { is_amount(row.for_skill(skill)) })

@@ -188,3 +188,20 @@ test "a total is refused however it's typed and wherever it is, but not a fuller
     expect mistake_in(text) == "no mistake"
   }
 }
+
+type Strays = List<u16> where it.size <= 4
+
+test "wherever stray quotes fall among the charities, none is lost without a word" (
+  strays: Strays,
+) {
+  line_end = each("\n", "\r\n")
+  var cells = List.filled_by(4, at => ["c{at}", "1", "1", "1"].map(cell => Text(cell)))
+  for at, stray in strays {
+    // The CSV reader refuses a quote inside a cell, so these go at its edges, most often a name's.
+    edit cell = cells[Int(stray) % 4][max(Int(stray) / 4 % 8 - 4, 0)]
+    cell = if at % 2 == 0 { "\"{cell}" } else { "{cell}\"" }
+  }
+
+  found = read_market(top + cells.map(row => row.join(",")).join(line_end)) catch _ { return }
+  expect found.charities.size == 4
+}
