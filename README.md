@@ -50,6 +50,9 @@ A sheet is refused if a charity or a skill is named Total, Totals, Subtotal, Gra
 case or spacing. Delete the totals, or else use a fuller name, such as "Total Sports". Only the name is
 looked at, so **totals under any other label aren't noticed**, and are taken for a charity or a skill.
 
+A charity's name can't have a line break inside it, since that's what two stray quotes make of the rows
+between them. A skill's heading can.
+
 ## Booking whole slots
 
 `--book HOURS` prints bookings in place of the report. HOURS is one slot's length, a number above 0
@@ -116,7 +119,8 @@ The proofs start at a sheet's cells, and stop where the numbers are put into sen
 **Proved** of reading the sheet (src/sheet.stet, src/numerals.stet):
 - Once it's split into cells, a sheet is accepted if it's *valid*, and otherwise refused. A valid sheet
   has the layout shown above, no name that's blank, repeated or one of the five labels for totals, hours
-  and budgets above 0, and a rating above 0 from each charity.
+  and budgets above 0, and a rating above 0 from each charity. No charity's name has a line feed or a
+  carriage return.
 - The auction gets exactly the sheet's names, hours, budgets and ratings.
 
 **Proved** of the prices and shares, for every valid sheet (src/auction.stet, src/clearing.stet):

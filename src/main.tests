@@ -82,8 +82,10 @@ test "the help shows a sheet" with scenarios {
 
 test "a name can't control the terminal or forge a line" with scenarios {
   with_tool(() => {
-    printed = run_command("", input: "charity,budget,a\u{1b}[2J\nhours,,1\n\"B\nC\",1,1").stdout
+    input = "charity,budget,\"a\u{1b}[2J\nb\"\nhours,,1\nB\u{2028}C,1,1"
+    printed = run_command("", input: input).stdout
     expect not printed.contains("\u{1b}") and printed.contains("B\u{fffd}C spends 1 point")
+    expect printed.contains("1 hour of a\u{fffd}[2J\u{fffd}b, for 1 point")
   })
 }
 
@@ -270,7 +272,7 @@ test "a slot's length has to be a number above 0" with scenarios {
 }
 
 test "the bookings spell names as the report does" {
-  input = "charity,budget,a\u{1b}\u{200f},b\u{1b}\nhours,,1,1\n\"B\nC\u{200f}\",1,1,0"
+  input = "charity,budget,\"a\n\u{200f}\",b\u{1b}\nhours,,1,1\n\"B\u{2028}C\u{200f}\",1,1,0"
   hour = fraction.Fraction.whole(fraction.one())
   expect bookings_for(input, hour, is_csv: true).text.lines()[1..] == ["B\u{fffd}C,a\u{fffd},1,1"]
   expect bookings_for(input, hour, is_csv: false).text.lines() == [

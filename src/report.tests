@@ -63,7 +63,10 @@ fn odd_chars() -> List<Char> {
 test "a name is spelled in one way all through the report, and is safe to print" {
   for char in odd_chars() {
     name = "\"<{char}>\""
-    report = report_on("charity,budget,{name},b\nhours,,1,1\n{name},1,1,0\nB,1,0,1")
+
+    // Only a skill's name may have a line break, so the charity gets a tab, which prints alike.
+    charity = if char is '\n' | '\r' { "<\t>" } else { name }
+    report = report_on("charity,budget,{name},b\nhours,,1,1\n{charity},1,1,0\nB,1,0,1")
     spellings = report.split('<').list()[1..].map(rest => Text(rest.cut('>').0))
 
     // It's in the table, a heading, a purchase and an explanation.

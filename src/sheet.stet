@@ -213,6 +213,11 @@ fn read_charity(row: Row, skills: [Skill], edit names: Set<Text>) -> Charity {
     }
   }
 
+  // Two stray quotes make one name of all the rows between them.
+  if row.cells[0].has('\n') or row.cells[0].has('\r') {
+    fail row.mistake("a charity's name has a line break, so a quote may be misplaced")
+  }
+
   name = row.name(0, "charity", edit names)
   budget = row.amount(1, "the budget of {name}")
   var ratings = List<Fraction>()

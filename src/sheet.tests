@@ -189,6 +189,13 @@ test "a total is refused however it's typed and wherever it is, but not a fuller
   }
 }
 
+test "only a charity's name can't have a line break, and only once it's trimmed" {
+  end = each("\n", "\r", "\r\n")
+  expect mistake_in("charity,budget,\"a\nb\"\nhours,,1\n\n\"A{end}B\",1,1")
+    == "5: a charity's name has a line break, so a quote may be misplaced"
+  expect mistake_in("charity,budget,\"a{end}b\"\nhours,,1\n\"{end}A{end}\",1,1") == "no mistake"
+}
+
 type Strays = List<u16> where it.size <= 4
 
 test "wherever stray quotes fall among the charities, none is lost without a word" (
