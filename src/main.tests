@@ -571,3 +571,18 @@ test "two stray quotes don't merge charities, whatever the options" with scenari
       == failure(1, "line 4: a charity's name has a line break, so a quote may be misplaced")
   })
 }
+
+test "a charity can't be listed again in Turkish capitals, or with another apostrophe"
+    with scenarios {
+  (first, again) = each(
+    ("Kızılay", "KIZILAY"),
+    ("Kızılay Derneği", "KIZILAY DERNEĞİ"),
+    ("Deniz Feneri", "DENİZ FENERİ"),
+    ("St Mary’s", "St Mary's"),
+  )
+  input = "charity,budget,design\nhours,,12\n{first},10,1\nLibrary,10,1\n{again},10,1\n"
+  with_tool(() => {
+    expect run_command(each("", "--book 2 --csv"), input: input)
+      == failure(1, "line 5: the charity {again} is listed twice")
+  })
+}
