@@ -36,9 +36,10 @@ off its budget.
 - An empty rating is a mistake, and isn't read as 0, since it may have been forgotten.
 - The sheet needs at least one skill and one charity. Only one mistake is reported. Bad UTF-8 or CSV
   anywhere comes first. Then the skills are checked from left to right, and the charities in order.
-- Two skills, or two charities, can't have names that would differ in the report only by case, by the
-  kind or number of spaces between words, or by invisible characters. A name must be visible.
-  Letters that only look alike, such as a Latin and a Cyrillic "a", make different names.
+- A name must be visible. Names are compared as the report would print them, so one control character
+  matches any other. Letters that only look alike, such as a Latin and a Cyrillic "a", are different.
+- The four forms of i are one letter under any accent too, and so is an i with a separate dot above it,
+  which is how İ is often put in lower case.
 - A name is compared with the labels for totals just as with other names. So "Sub-total" and "Total:"
   aren't noticed, and nor is a heading with a line break between "Grand" and "Total".
 - The sheet is UTF-8 and separated by commas. Spaces around a cell, rows of empty cells, and the case

@@ -46,9 +46,14 @@ take more than a minute.
 
 ## Names
 
-A sheet is refused if a charity or a skill is named Total, Totals, Subtotal, Grand Total or Sum, in any
-case or spacing. Delete the totals, or else use a fuller name, such as "Total Sports". Only the name is
-looked at, so **totals under any other label aren't noticed**, and are taken for a charity or a skill.
+A sheet is refused if a charity or a skill is listed twice. Names are compared without regard to case,
+the spaces between words or invisible characters. The letters i, I, ı and İ count as one, and so do the
+marks ', ‘ and ’. **Other variants of a name aren't noticed,** so "Café" and "Cafe" each get a share, as
+do "St Mary's" and "St. Mary's".
+
+It's also refused if a name, compared in that way, is Total, Totals, Subtotal, Grand Total or Sum.
+Delete the totals, or else use a fuller name, such as "Total Sports". Only the name is looked at, so
+**totals under any other label aren't noticed,** and are taken for a charity or a skill.
 
 A charity's name can't have a line break inside it, since that's what two stray quotes make of the rows
 between them. A skill's heading can.

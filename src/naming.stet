@@ -30,5 +30,29 @@ pub fn is_blank(name: Str) -> Bool {
   unicode.trim(visible(name)).is_empty()
 }
 
-// Names have the same key if they'd differ in the report only by case, spacing or what's invisible.
-pub fn key(name: Str) -> Text { unicode.name_key(unicode.words(visible(name)).join(" ")) }
+const dot_above: Char = '\u{307}'
+
+// NFD puts a mark that's under a letter, such as an ogonek, between the letter and its dot.
+fn goes_before_dot(char: Char) -> Bool {
+  not unicode.nfd("{dot_above}{char}").starts_with("{dot_above}")
+}
+
+// Turkish pairs i with İ, and ı with I. In lower case, İ is an i with a dot of its own.
+fn with_plain_i(lowered: Str) -> Text {
+  var plain = "", is_on_i = false
+  letters = unicode.nfd(lowered).replace("ı", "i")
+  for char in letters.chars {
+    if is_on_i and char == dot_above { continue }
+    is_on_i = char == 'i' or (is_on_i and goes_before_dot(char))
+    plain.push_char(char)
+  }
+
+  plain
+}
+
+// Names have the same key if they'd differ in the report only by case, spacing, what's invisible,
+// the dot of an i or the curl of an apostrophe.
+pub fn key(name: Str) -> Text {
+  lowered = unicode.name_key(unicode.words(visible(name)).join(" "))
+  with_plain_i(lowered).replace("‘", "'").replace("’", "'")
+}
