@@ -586,3 +586,58 @@ test "a charity can't be listed again in Turkish capitals, or with another apost
       == failure(1, "line 5: the charity {again} is listed twice")
   })
 }
+
+test "--csv puts an apostrophe before a name that could run as a formula" with scenarios {
+  input = """
+    charity,budget,-design
+    hours,,12
+    =1+1,1,1
+    "=SUM(1,2)",1,1
+    @Home,1,1
+    +Plus,1,1
+    '=1+1,1,1
+    's Heeren Loo,1,1
+    """
+  rows = """
+    charity,skill,slots,hours
+    '=1+1,'-design,1,2
+    "'=SUM(1,2)",'-design,1,2
+    '@Home,'-design,1,2
+    '+Plus,'-design,1,2
+    ''=1+1,'-design,1,2
+    's Heeren Loo,'-design,1,2
+
+    """
+  with_tool(() => {
+    expect run_command("--book 2 --csv", input: input) == CommandResult { stdout: rows }
+  })
+}
+
+test "other output marks no name, and near misses are still accepted" with scenarios {
+  input = """
+    charity,budget,"web
+    design"
+    hours,,8
+    Total Sports,10,1
+    @Home,10,1
+    Café,10,1
+    Cafe,10,1
+    """
+  bookings = """
+    web\u{fffd}design, in 4 slots of 2 hours:
+      Total Sports: 2 hours, for a share of 2.
+      @Home: 2 hours, for a share of 2.
+      Café: 2 hours, for a share of 2.
+      Cafe: 2 hours, for a share of 2.
+
+    Total Sports books 2 hours, for 10 points: exactly its budget.
+    @Home books 2 hours, for 10 points: exactly its budget.
+    Café books 2 hours, for 10 points: exactly its budget.
+    Cafe books 2 hours, for 10 points: exactly its budget.
+
+    """
+  with_tool(() => {
+    expect run_command("--book 2", input: input) == CommandResult { stdout: bookings }
+    expect run_command("", input: input).stdout.contains("\n@Home spends 10 points")
+  })
+}
