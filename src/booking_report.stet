@@ -64,7 +64,15 @@ pub fn names_left_out(market: Market, bookings: Bookings) -> List<Text> {
   bookings.with_nothing().map(at => naming.printable(market.charities[at].name))
 }
 
+// A spreadsheet would run this CSV cell as a formula. Quotes around it don't stop that.
+spec fn is_formula(cell: [u8]) -> Bool {
+  first = if cell.first() == '"' { 1 } else { 0 }
+  first < cell.size and cell[first] is '=' | '+' | '-' | '@'
+}
+
 fn csv_cell(name: Str) -> Text {
+  claim not is_formula(result.bytes)
+
   printed = naming.printable(name)
   if printed.has(',') or printed.has('"') { "\"{printed.replace("\"", "\"\"")}\"" } else { printed }
 }

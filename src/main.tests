@@ -1,4 +1,5 @@
 // These tests run the real main on a simulated machine.
+import csv
 import tasks
 import server/scenarios { CommandResult, run_command, start_command, write_file }
 import ./fraction
@@ -640,4 +641,38 @@ test "other output marks no name, and near misses are still accepted" with scena
     expect run_command("--book 2", input: input) == CommandResult { stdout: bookings }
     expect run_command("", input: input).stdout.contains("\n@Home spends 10 points")
   })
+}
+
+// A piece of a name as it's typed in a quoted cell, and as the report prints it.
+table Piece      | typed: Str | printed: Str {
+  equals         | "="        | "="
+  plus           | "+"        | "+"
+  minus          | "-"        | "-"
+  at_sign        | "@"        | "@"
+  apostrophe     | "'"        | "'"
+  apostrophes    | "''"       | "''"
+  curled         | "’"        | "’"
+  comma          | ","        | ","
+  quote          | "\"\""     | "\""
+  digit          | "1"        | "1"
+  direction_mark | "\u{200e}" | ""
+  escape         | "\u{1b}"   | "\u{fffd}"
+}
+
+// Takes off the apostrophe that the CSV adds. If that gives each name back, no two print alike.
+fn unmarked(cell: Str) -> Str {
+  is_marked = cell.starts_with("'") and cell.trim_chars("'").first_bytes(1) is "=" | "+" | "-" | "@"
+  if is_marked { cell[1..] } else { cell }
+}
+
+test "no cell of the CSV is a formula, and each name can be read back" (pieces: List<Piece>) {
+  name = pieces.map(piece => piece.typed).join("")
+  printed = pieces.map(piece => piece.printed).join("")
+  if printed.is_empty() { return }
+  input = "charity,budget,\"{name}\"\nhours,,1\n\"{name}\",1,1"
+  hour = fraction.Fraction.whole(fraction.one())
+  cells = csv.rows(bookings_for(input, hour, is_csv: true).text, ',')[1]
+  for cell in cells { expect not "=+-@".bytes.has(cell[0]) }
+
+  expect cells.map(cell => Text(unmarked(cell))) == [printed, printed, "1", "1"]
 }
