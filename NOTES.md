@@ -1,5 +1,11 @@
 # Notes
 
+## Open questions about the spec
+- **Should the CSV guard a sign that isn't a name's first character?** As the ticket says, only the start
+  of the printed name counts. So `A;=1+1` is written as it is, and a spreadsheet that's set to split at
+  semicolons may run its second half. So is a name in which an invisible character, or one and a space,
+  comes before the sign.
+
 ## Rules that must always hold
 The first five are about the market's exact shares. Bookings round those, which can move a charity
 off its budget.
@@ -13,8 +19,8 @@ off its budget.
 6. The numbers are exact. A rounded one is only ever shown beside the exact one, marked "about".
 7. The reason given for each skill that a charity didn't receive is true.
 8. Every valid sheet gets a report, and the same sheet always gets the same one.
-9. A name is spelled in one way throughout the report and the bookings, and can't control the
-   terminal.
+9. A name is spelled in one way throughout the report, the bookings and the warnings, and can't control
+   the terminal. The only exception is the apostrophe that the CSV adds to keep rule 18.
 10. Every wanted hour is booked exactly once, in whole slots.
 11. Each booking, and each charity's total, is less than one slot from its exact share.
 12. A valid sheet whose wanted hours are whole slots always gets its bookings, and always the same
@@ -25,6 +31,7 @@ off its budget.
 15. `--everyone` changes no price and no share.
 16. Nobody books a skill in which they have no share.
 17. With `--everyone`, the warnings name exactly the charities that book nothing.
+18. No cell of the bookings' CSV begins with =, +, - or @, and no two names print alike in it.
 
 ## Other rules that a user would notice
 - A budget of 0, a skill with 0 hours and a charity that rates every skill 0 are each refused, with a

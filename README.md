@@ -86,6 +86,10 @@ exact, so they may be a fraction such as `5/3`.
     Food Bank,bookkeeping,15,30
     Youth Theatre,design,9,18
 
+So that a spreadsheet won't run it as a formula, a name that begins with =, +, - or @ gets an apostrophe
+before it in the CSV, inside any quotes. So does one that begins with apostrophes and then such a sign.
+So `=1+1` is written as `'=1+1`, and `'=1+1` as `''=1+1`.
+
 If a wanted skill's hours aren't a whole number of slots, it names the first such skill and exits
 with 1. A missing or bad HOURS, or `--csv` or `--everyone` without `--book`, exits with 2.
 
@@ -162,6 +166,10 @@ budget, have nothing, or have less than an identical charity.
   than another.
 - The hours of each booking, and each charity's total hours and points, are worked out exactly.
 
+**Proved** of the CSV (src/booking_report.stet):
+- The cell that's made for a name never begins with =, +, - or @, even inside quotes. It's only tested
+  that the rows are made of such cells and numbers, and that no two names print alike.
+
 **Proved** of the numbers (src/fraction.stet, src/clearing.stet, src/numerals.stet):
 - Each price, rating, number of hours and cost that's worked out for the report is exact.
 - A number is written as its exact decimal if it has one, and otherwise as a fraction in lowest terms.
@@ -182,7 +190,7 @@ The proofs take Stet's own libraries at their word. They don't cover how long a 
 out of memory, or out of stack in the library that multiplies and divides long numbers.
 
 **Only tested:** the command line, reading the input, splitting the CSV text into trimmed cells, which
-names count as blank or the same, how names are printed, the messages about mistakes, and the words and
+names count as blank, the same or a total, how names are printed, the messages about mistakes, and the words and
 layout of the report, the bookings and their CSV. That includes covering every charity and skill, which
 number goes where, a block's count of slots, and the difference from a budget. It's also only tested
 that the report and the bookings show the same shares when skills tie. test/audit.py reads the printed

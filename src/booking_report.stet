@@ -70,11 +70,18 @@ spec fn is_formula(cell: [u8]) -> Bool {
   first < cell.size and cell[first] is '=' | '+' | '-' | '@'
 }
 
+// An apostrophe makes a spreadsheet take a name as text. A name such as '=1 gets another, or it
+// would print just as =1 does.
+fn needs_apostrophe(printed: Str) -> Bool {
+  printed.get(printed.bytes.skip(0, "'")) is some('=' | '+' | '-' | '@')
+}
+
 fn csv_cell(name: Str) -> Text {
   claim not is_formula(result.bytes)
 
   printed = naming.printable(name)
-  if printed.has(',') or printed.has('"') { "\"{printed.replace("\"", "\"\"")}\"" } else { printed }
+  cell = if needs_apostrophe(printed) { "'{printed}" } else { printed }
+  if cell.has(',') or cell.has('"') { "\"{cell.replace("\"", "\"\"")}\"" } else { cell }
 }
 
 pub fn write_csv(market: Market, bookings: Bookings) -> Text {
