@@ -277,6 +277,9 @@ def main():
     counts = [wants.count(skill) for skill in range(30)]
     assert audit_everyone(rng, counts, [19, 1] * 500, ratings, Fraction(2)) == (500, 1000)
 
+    # With only 30 slots, 970 warnings have to be written.
+    assert audit_everyone(rng, [1] * 30, [19, 1] * 500, ratings, Fraction(2)) == (30, 30)
+
 
 if __name__ == "__main__":
     main()
