@@ -3,8 +3,8 @@
 ## Open questions about the spec
 - **Should the CSV guard a sign that isn't a name's first character?** As the ticket says, only the start
   of the printed name counts. So `A;=1+1` is written as it is, and a spreadsheet that's set to split at
-  semicolons may run its second half. So is a name in which an invisible character, or one and a space,
-  comes before the sign.
+  semicolons may run its second half. Nor is an apostrophe added if an invisible character, such as a
+  zero-width space, is printed before the sign.
 
 ## Rules that must always hold
 The first five are about the market's exact shares. Bookings round those, which can move a charity

@@ -39,7 +39,8 @@ argument or a file that can't be read, and 3 if the report can't be written. If 
 pipe early, as `head` does, it ends quietly with 141.
 
 There's no limit on size. With whole numbers up to 1,000, a market of 200 charities and 20 skills
-takes under a second, one of 1,000 and 30 about 5 seconds, and one of 3,000 and 40 under a minute.
+takes under a second, one of 1,000 and 30 about 5 seconds, and one of 3,000 and 40 up to two minutes.
+Hundreds of skills are slow: 100 charities and 300 skills have taken from 6 seconds to 4 minutes.
 Longer numbers make the exact prices longer. At 1,000 and 30, ratings of 16 digits take about 30
 seconds and give a 58 MB report, and budgets that are fractions with many different denominators
 take more than a minute.
@@ -47,9 +48,9 @@ take more than a minute.
 ## Names
 
 A sheet is refused if a charity or a skill is listed twice. Names are compared without regard to case,
-the spaces between words or invisible characters. The letters i, I, ı and İ count as one, and so do the
-marks ', ‘ and ’. **Other variants of a name aren't noticed,** so "Café" and "Cafe" each get a share, as
-do "St Mary's" and "St. Mary's".
+invisible characters, or the kind and number of spaces between words. The letters i, I, ı and İ count as
+one, and so do the marks ', ‘ and ’. **Other variants of a name aren't noticed,** so "Café" and "Cafe"
+each get a share, as do "St Mary's" and "St. Mary's".
 
 It's also refused if a name, compared in that way, is Total, Totals, Subtotal, Grand Total or Sum.
 Delete the totals, or else use a fuller name, such as "Total Sports". Only the name is looked at, so
@@ -88,15 +89,15 @@ exact, so they may be a fraction such as `5/3`.
 
 So that a spreadsheet won't run it as a formula, a name that begins with =, +, - or @ gets an apostrophe
 before it in the CSV, inside any quotes. So does one that begins with apostrophes and then such a sign.
-So `=1+1` is written as `'=1+1`, and `'=1+1` as `''=1+1`.
+For example, `=1+1` is written as `'=1+1`, and `'=1+1` as `''=1+1`.
 
 If a wanted skill's hours aren't a whole number of slots, it names the first such skill and exits
 with 1. A missing or bad HOURS, or `--csv` or `--everyone` without `--book`, exits with 2.
 
 At 1,000 charities and 30 skills, booking adds a few tenths of a second at most, with or without
 `--everyone`, even if HOURS has 1,000 decimal places. With 10,000 places, writing the 60 MB of numbers
-takes about 4 seconds. The time grows with the square of the number of charities, to about 20 seconds
-for 30,000.
+takes about 4 seconds. The time grows with the square of the number of charities, to between 20 and 80
+seconds for 30,000.
 
 ### A slot for everyone
 
@@ -190,9 +191,9 @@ The proofs take Stet's own libraries at their word. They don't cover how long a 
 out of memory, or out of stack in the library that multiplies and divides long numbers.
 
 **Only tested:** the command line, reading the input, splitting the CSV text into trimmed cells, which
-names count as blank, the same or a total, how names are printed, the messages about mistakes, and the words and
-layout of the report, the bookings and their CSV. That includes covering every charity and skill, which
-number goes where, a block's count of slots, and the difference from a budget. It's also only tested
-that the report and the bookings show the same shares when skills tie. test/audit.py reads the printed
-reports and bookings of hundreds of generated markets, and checks every number in them against the
-rules, with arithmetic of its own.
+names count as blank, the same or a total, how names are printed, the messages about mistakes, and the
+words and layout of the report, the bookings and their CSV. That includes covering every charity and
+skill, which number goes where, a block's count of slots, and the difference from a budget. It's also
+only tested that the report and the bookings show the same shares when skills tie. test/audit.py reads
+the printed reports and bookings of hundreds of generated markets, and checks every number in them
+against the rules, with arithmetic of its own.
