@@ -22,7 +22,9 @@ It reads a CSV sheet from the file, or from standard input if there's none. This
 
 The first row names any number of skills, and the second has the hours on offer. Each later row has a
 charity's name, budget and ratings, on any scale that it likes, where 0 means no use. Numbers are
-written as `12`, `7.5` or `25/3`. The report begins:
+written as `12`, `7.5` or `25/3`. A skill that every charity rates 0 is free, and its hours stay with the
+company. A share may split an hour. When several skills are equally good value, the shares may depend on
+the order of the sheet's rows and columns. The report begins:
 
     Skill        Hours  Points an hour
     design       40     25/9 (about 2.78)
@@ -90,6 +92,10 @@ exact, so they may be a fraction such as `5/3`.
 So that a spreadsheet won't run it as a formula, a name that begins with =, +, - or @ gets an apostrophe
 before it in the CSV, inside any quotes. So does one that begins with apostrophes and then such a sign.
 For example, `=1+1` is written as `'=1+1`, and `'=1+1` as `''=1+1`.
+
+**Only the start of a printed name is guarded,** so `A;=1+1` is written as it is, and so is a name with an
+invisible character, such as a zero-width space, before its sign. Open the CSV as separated by commas,
+since a spreadsheet that splits it at semicolons might run `=1+1`.
 
 If a wanted skill's hours aren't a whole number of slots, it names the first such skill and exits
 with 1. A missing or bad HOURS, or `--csv` or `--everyone` without `--book`, exits with 2.
