@@ -2,14 +2,8 @@
 import csv
 import tasks
 import server/scenarios { CommandResult, run_command, start_command, write_file }
+import ./command { failure, no_slot_for, small_sheet, spring, with_tool }
 import ./fraction
-
-const small_sheet = """
-  charity,budget,design,carpentry,juggling
-  hours,,3,1,5
-  Library,7,2,1,0
-  Shelter,3,0,4,0
-  """
 
 const small_report = """
   Skill      Hours  Points an hour
@@ -29,16 +23,6 @@ const small_report = """
 
   """
 
-fn with_tool(scene: fn()) {
-  scenarios.run(main, autostart: false, files: [("in.csv", small_sheet)], scene)
-}
-
-fn failure(exit_code: u8, message: Str) -> CommandResult {
-  CommandResult { exit_code, stderr: "volunteer-market: {message}\n" }
-}
-
-fn no_slot_for(name: Str) -> Text { "volunteer-market: no slot is left for {name}\n" }
-
 test "reads a file or standard input" with scenarios {
   with_tool(() => {
     expect run_command("in.csv") == CommandResult { stdout: small_report }
@@ -46,8 +30,6 @@ test "reads a file or standard input" with scenarios {
     expect run_command("-", input: small_sheet) == CommandResult { stdout: small_report }
   })
 }
-
-const spring: [u8] = embed "../examples/spring.csv"
 
 test "the README's example" with scenarios {
   beginning = """
@@ -78,15 +60,6 @@ test "says what's wrong, and prints no prices" with scenarios {
 test "the help shows a sheet" with scenarios {
   with_tool(() => {
     expect run_command("--help").stdout.contains("hours,,40,30,20\n")
-  })
-}
-
-test "a name can't control the terminal or forge a line" with scenarios {
-  with_tool(() => {
-    input = "charity,budget,\"a\u{1b}[2J\nb\"\nhours,,1\nB\u{2028}C,1,1"
-    printed = run_command("", input: input).stdout
-    expect not printed.contains("\u{1b}") and printed.contains("B\u{fffd}C spends 1 point")
-    expect printed.contains("1 hour of a\u{fffd}[2J\u{fffd}b, for 1 point")
   })
 }
 
@@ -570,21 +543,6 @@ test "two stray quotes don't merge charities, whatever the options" with scenari
   with_tool(() => {
     expect run_command(each("", "--book 2", "--book 2 --csv"), input: input)
       == failure(1, "line 4: a charity's name has a line break, so a quote may be misplaced")
-  })
-}
-
-test "a charity can't be listed again in Turkish capitals, or with another apostrophe"
-    with scenarios {
-  (first, again) = each(
-    ("Kızılay", "KIZILAY"),
-    ("Kızılay Derneği", "KIZILAY DERNEĞİ"),
-    ("Deniz Feneri", "DENİZ FENERİ"),
-    ("St Mary’s", "St Mary's"),
-  )
-  input = "charity,budget,design\nhours,,12\n{first},10,1\nLibrary,10,1\n{again},10,1\n"
-  with_tool(() => {
-    expect run_command(each("", "--book 2 --csv"), input: input)
-      == failure(1, "line 5: the charity {again} is listed twice")
   })
 }
 

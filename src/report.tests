@@ -35,43 +35,3 @@ test "a charity that receives every skill needs no explanation" {
     "  1 hour of carpentry, for 1 point.",
   ]
 }
-
-fn report_on(text: Str) -> Text {
-  market = sheet.read_market(text)
-  write(market, auction.clear(market))
-}
-
-// Hebrew and Arabic text often ends with an invisible mark of its direction.
-test "a direction mark doesn't garble a name" {
-  expect report_on("charity,budget,עיצוב\u{200f}\nhours,,1\nלתת\u{200f},1,1")
-    == report_on("charity,budget,עיצוב\nhours,,1\nלתת,1,1")
-}
-
-// The characters that a terminal obeys, hides or shows as a gap.
-fn odd_chars() -> List<Char> {
-  var found = List<Char>()
-  for code in 0..0xe1000 {
-    char = Char.of(u32(code)) else continue
-    if char.is_unsafe_to_print() or char.is_space() or unicode.is_default_ignorable(char) {
-      found.push(char)
-    }
-  }
-
-  found
-}
-
-test "a name is spelled in one way all through the report, and is safe to print" {
-  for char in odd_chars() {
-    name = "\"<{char}>\""
-
-    // Only a skill's name may have a line break, so the charity gets a tab, which prints alike.
-    charity = if char is '\n' | '\r' { "<\t>" } else { name }
-    report = report_on("charity,budget,{name},b\nhours,,1,1\n{charity},1,1,0\nB,1,0,1")
-    spellings = report.split('<').list()[1..].map(rest => Text(rest.cut('>').0))
-
-    // It's in the table, a heading, a purchase and an explanation.
-    expect spellings == List.filled(4, spellings[0])
-    expect report.lines().size == 11
-    expect not report.replace("\n", "").char_list().any(shown => shown.is_unsafe_to_print())
-  }
-}

@@ -1,6 +1,6 @@
-const top = "charity,budget,design,carpentry\nhours,,40,20\n"
+pub const top = "charity,budget,design,carpentry\nhours,,40,20\n"
 
-fn mistake_in(text: Str) -> Text {
+pub fn mistake_in(text: Str) -> Text {
   _ = read_market(text) catch mistake { return "{mistake.line}: {mistake.message}" }
   "no mistake"
 }
@@ -95,100 +95,6 @@ test "a sheet is split into its cells, on the lines where they start" (
   }
 
   expect read_rows(text) == expected
-}
-
-test "names that would look the same in the report are refused" {
-  again = each("Food\u{a0}Bank", "Food Bank\u{200b}", "\u{feff}Food Bank", "Food Bank\u{200e}")
-  expect mistake_in(top + "Food Bank,1,1,1\n{again},1,1,1")
-    == "4: the charity {again} is listed twice"
-  expect mistake_in("charity,budget,\"a\nb\",a\tb\nhours,,1,1\nA,1,1,0")
-    == "1: the skill a\tb is listed twice"
-}
-
-test "a name that can't be seen is no name" {
-  expect mistake_in(top + "\u{200b},1,1,1") == "3: a charity has no name"
-  expect mistake_in("charity,budget,\u{200e}\nhours,,1\nA,1,1") == "1: a skill has no name"
-}
-
-// A piece of a name as it's typed, and what a reader makes of it in the report.
-table Piece      | typed: Str      | seen: Str {
-  small_e        | "e"             | "e"
-  capital_e      | "E"             | "e"
-  accented       | "\u{e9}"        | "\u{e9}"
-  accent_apart   | "E\u{301}"      | "\u{e9}"
-  small_i        | "i"             | "i"
-  capital_i      | "I"             | "i"
-  dotless_i      | "ı"             | "i"
-  dotted_i       | "İ"             | "i"
-  dot_apart      | "I\u{307}"      | "i"
-  lowered_dot    | "i\u{307}"      | "i"
-  two_dots       | "İ\u{307}"      | "i"
-  acute_i        | "\u{ed}"        | "\u{ed}"
-  acute_dotless  | "ı\u{301}"      | "\u{ed}"
-  acute_dotted   | "İ\u{301}"      | "\u{ed}"
-  dot_over_acute | "\u{ed}\u{307}" | "\u{ed}\u{307}"
-  ogonek_i       | "\u{12f}"       | "\u{12f}"
-  ogonek_dotted  | "İ\u{328}"      | "\u{12f}"
-  dotted_e       | "\u{117}"       | "\u{117}"
-  apostrophe     | "'"             | "'"
-  left_quote     | "‘"             | "'"
-  right_quote    | "’"             | "'"
-  backtick       | "`"             | "`"
-  hyphen         | "-"             | "-"
-  space          | " "             | " "
-  no_break_space | "\u{a0}"        | " "
-  wide_space     | "\u{3000}"      | " "
-  zero_width     | "\u{200b}"      | ""
-  soft_hyphen    | "\u{ad}"        | ""
-  direction_mark | "\u{200f}"      | ""
-  escape         | "\u{1b}"        | "\u{fffd}"
-  override       | "\u{202e}"      | "\u{fffd}"
-}
-
-fn as_typed(name: [Piece]) -> Text { name.map(piece => piece.typed).join("") }
-
-fn as_seen(name: [Piece]) -> Text {
-  name.map(piece => piece.seen).join("").words().list().join(" ")
-}
-
-test "two names are accepted just when a reader can see both, and tell them apart" (
-  first: List<Piece>,
-  second: List<Piece>,
-) {
-  // Two drawn names seldom look the same, so the first is also tried beside its own plain spelling.
-  (other, other_seen) = each((as_typed(second), as_seen(second)), (as_seen(first), as_seen(first)))
-  text = each(
-    top + "{as_typed(first)},1,1,1\n{other},1,1,1",
-    "charity,budget,{as_typed(first)},{other}\nhours,,1,1\nA,1,1,1",
-  )
-
-  ending = if as_seen(first) == "" or other_seen == "" {
-    "has no name"
-  } else if as_seen(first) == other_seen {
-    "is listed twice"
-  } else {
-    "no mistake"
-  }
-
-  expect mistake_in(text).ends_with(ending)
-}
-
-test "any two pieces make the same name just when a reader takes them for the same" {
-  for first in Piece.all {
-    for second in Piece.all {
-      found = mistake_in(top + "i{first.typed}i,1,1,1\ni{second.typed}i,1,1,1")
-      expect found.ends_with(if first.seen == second.seen { "listed twice" } else { "no mistake" })
-    }
-  }
-}
-
-test "no letter's other case makes a new name" {
-  for code in 0..0x20000 {
-    char = Char.of(u32(code)) else continue
-    for other in [unicode.upper_char(char), unicode.lower_char(char), unicode.title_char(char)] {
-      if other != char { expect naming.key("{other}") == naming.key("{char}") }
-    }
-  }
 }
 
 // Types the name in capitals, or with a wider or an invisible character, wherever the slips say.
