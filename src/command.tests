@@ -19,5 +19,3 @@ pub fn with_tool(scene: fn()) {
 pub fn failure(exit_code: u8, message: Str) -> CommandResult {
   CommandResult { exit_code, stderr: "volunteer-market: {message}\n" }
 }
-
-pub fn no_slot_for(name: Str) -> Text { "volunteer-market: no slot is left for {name}\n" }
