@@ -1,4 +1,4 @@
-import server/scenarios { run_command }
+import server/scenarios { CommandResult, run_command }
 import ./auction
 import ./command { failure, with_tool }
 import ./report
@@ -82,6 +82,31 @@ test "a charity can't be listed again in Turkish capitals, or with another apost
   with_tool(() => {
     expect run_command(each("", "--book 2 --csv"), input: input)
       == failure(1, "line 5: the charity {again} is listed twice")
+  })
+}
+
+test "a name that's only close to a refused one is accepted" with scenarios {
+  input = """
+    charity,budget,"web
+    design"
+    hours,,6
+    Total Sports,10,1
+    Café,10,1
+    Cafe,10,1
+    """
+  bookings = """
+    web\u{fffd}design, in 3 slots of 2 hours:
+      Total Sports: 2 hours, for a share of 2.
+      Café: 2 hours, for a share of 2.
+      Cafe: 2 hours, for a share of 2.
+
+    Total Sports books 2 hours, for 10 points: exactly its budget.
+    Café books 2 hours, for 10 points: exactly its budget.
+    Cafe books 2 hours, for 10 points: exactly its budget.
+
+    """
+  with_tool(() => {
+    expect run_command("--book 2", input: input) == CommandResult { stdout: bookings }
   })
 }
 
