@@ -3,6 +3,48 @@ import tasks
 import server/scenarios { CommandResult, run_command, start_command, write_file }
 import ./command { failure, small_sheet, spring, with_tool }
 
+// The command line.
+
+test "the help shows a sheet" with scenarios {
+  with_tool(() => {
+    expect run_command("--help").stdout.contains("hours,,40,30,20\n")
+  })
+}
+
+test "the help explains the options" with scenarios {
+  with_tool(() => {
+    expect run_command("--help").stdout
+      .contains(each("--book HOURS  print bookings", "--csv  ", "--everyone  "))
+  })
+}
+
+test "a slot's length has to be a number above 0" with scenarios {
+  with_tool(() => {
+    hours = each("", "0", "0.0", "0/3", "1/0", "-1", "1e3", "two", "''")
+    refusal = run_command("in.csv --book {hours}")
+    expect refusal.exit_code == 2 and refusal.stdout == "" and refusal.stderr.contains("--book")
+  })
+}
+
+test "--everyone needs --book" with scenarios {
+  with_tool(() => {
+    expect run_command(
+      "--everyone",
+      input: "charity,budget,design\nhours,,12\nHospice,90,1\nLibrary,10,1\n",
+    ) == failure(2, "--everyone needs --book (see --help)")
+  })
+}
+
+test "--csv prints no header if it fails" with scenarios {
+  with_tool(() => {
+    expect run_command("--csv in.csv") == failure(2, "--csv needs --book (see --help)")
+    expect run_command("--csv --book 2 in.csv")
+      == failure(1, "design has 3 hours, which isn't a whole number of slots of 2 hours")
+  })
+}
+
+// Reading a sheet and printing its report.
+
 const small_report = """
   Skill      Hours  Points an hour
   design     3      7/3 (about 2.33)
@@ -45,40 +87,6 @@ test "the README's example" with scenarios {
   })
 }
 
-test "says what's wrong, and prints no prices" with scenarios {
-  with_tool(() => {
-    expect run_command("x") == failure(2, "\"x\": no such file or folder")
-    expect run_command("", input: "{small_sheet}\nZoo,0,1,1,1")
-      == failure(1, "line 5: the budget of Zoo must be more than 0")
-    write_file("latin.csv", [0x43, 0xe9])
-    expect run_command("latin.csv") == failure(1, "the sheet must be CSV text in UTF-8")
-  })
-}
-
-test "the help shows a sheet" with scenarios {
-  with_tool(() => {
-    expect run_command("--help").stdout.contains("hours,,40,30,20\n")
-  })
-}
-
-// Changes one byte of a valid sheet, or cuts the sheet off there.
-test "a damaged sheet is refused or cleared" (position: u16, new_byte: u8?) {
-  var input = copy small_sheet.bytes
-  index = Int(position) % input.size
-  if new_byte is some(byte) { input[index] = byte } else { input.truncate(index) }
-  market = sheet.read_market(input.utf8_lossy()) catch mistake {
-    expect 1 <= mistake.line <= 5
-    return
-  }
-
-  output = tasks.isolated(
-    limits: tasks.Limits { cpu: :total(1s), memory: 1 << 28 },
-    () => report.write(market, auction.clear(market)),
-  )
-
-  expect output.count(" spends ") == market.charities.size
-}
-
 test "a reader that goes away ends the tool with 141" with scenarios {
   with_tool(() => {
     process = start_command("in.csv")
@@ -100,6 +108,18 @@ test "one long number doesn't stall the report, whatever its form and wherever i
   expect output.count(" spends ") == 1
 }
 
+// Sheets that are refused.
+
+test "says what's wrong, and prints no prices" with scenarios {
+  with_tool(() => {
+    expect run_command("x") == failure(2, "\"x\": no such file or folder")
+    expect run_command("", input: "{small_sheet}\nZoo,0,1,1,1")
+      == failure(1, "line 5: the budget of Zoo must be more than 0")
+    write_file("latin.csv", [0x43, 0xe9])
+    expect run_command("latin.csv") == failure(1, "the sheet must be CSV text in UTF-8")
+  })
+}
+
 test "names the first skill that isn't whole slots, after any mistake in the sheet" with scenarios {
   with_tool(() => {
     write_file("spring.csv", spring)
@@ -109,38 +129,6 @@ test "names the first skill that isn't whole slots, after any mistake in the she
       == failure(1, "design has 3 hours, which isn't a whole number of slots of 2 hours")
     expect run_command("--book 2", input: "{small_sheet}\nZoo,0,1,1,1")
       == failure(1, "line 5: the budget of Zoo must be more than 0")
-  })
-}
-
-test "a slot's length has to be a number above 0" with scenarios {
-  with_tool(() => {
-    hours = each("", "0", "0.0", "0/3", "1/0", "-1", "1e3", "two", "''")
-    refusal = run_command("in.csv --book {hours}")
-    expect refusal.exit_code == 2 and refusal.stdout == "" and refusal.stderr.contains("--book")
-  })
-}
-
-test "--csv prints no header if it fails" with scenarios {
-  with_tool(() => {
-    expect run_command("--csv in.csv") == failure(2, "--csv needs --book (see --help)")
-    expect run_command("--csv --book 2 in.csv")
-      == failure(1, "design has 3 hours, which isn't a whole number of slots of 2 hours")
-  })
-}
-
-test "--everyone needs --book" with scenarios {
-  with_tool(() => {
-    expect run_command(
-      "--everyone",
-      input: "charity,budget,design\nhours,,12\nHospice,90,1\nLibrary,10,1\n",
-    ) == failure(2, "--everyone needs --book (see --help)")
-  })
-}
-
-test "the help explains the options" with scenarios {
-  with_tool(() => {
-    expect run_command("--help").stdout
-      .contains(each("--book HOURS  print bookings", "--csv  ", "--everyone  "))
   })
 }
 
@@ -169,4 +157,22 @@ test "two stray quotes don't merge charities, whatever the options" with scenari
     expect run_command(each("", "--book 2", "--book 2 --csv"), input: input)
       == failure(1, "line 4: a charity's name has a line break, so a quote may be misplaced")
   })
+}
+
+// Changes one byte of a valid sheet, or cuts the sheet off there.
+test "a damaged sheet is refused or cleared" (position: u16, new_byte: u8?) {
+  var input = copy small_sheet.bytes
+  index = Int(position) % input.size
+  if new_byte is some(byte) { input[index] = byte } else { input.truncate(index) }
+  market = sheet.read_market(input.utf8_lossy()) catch mistake {
+    expect 1 <= mistake.line <= 5
+    return
+  }
+
+  output = tasks.isolated(
+    limits: tasks.Limits { cpu: :total(1s), memory: 1 << 28 },
+    () => report.write(market, auction.clear(market)),
+  )
+
+  expect output.count(" spends ") == market.charities.size
 }

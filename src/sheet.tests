@@ -5,6 +5,8 @@ pub fn mistake_in(text: Str) -> Text {
   "no mistake"
 }
 
+// Reading a valid sheet.
+
 test "reads the skills, the budgets and the ratings" {
   found = read_market(top + "Food Bank,12.5,0.5,2/3\nShelter,100,0,7\n")
   expect found.skills.map(skill => "{skill.name} {numerals.show(skill.hours)}")
@@ -34,40 +36,6 @@ test "spaces around a quoted cell are ignored, as they are around any other" {
   expect read_market(lined_up) == plain
 }
 
-test "a stray quote is a mistake, and doesn't swallow the next charity" {
-  expect mistake_in(top + "The \"Hub\",1,1,1") == "3: an unquoted cell contains a quote"
-  expect mistake_in(top + "\"A,1,1,1\n\"B\",1,1,1")
-    == "4: there's text after a cell's closing quote"
-}
-
-test "a mistake in the first two rows" {
-  bad_header = `1: the first row must be "charity,budget," and then the skills' names`
-  expect mistake_in("") == "1: the sheet is empty"
-  expect mistake_in(each("charity", "charity,budget", "name,points,design")) == bad_header
-  expect mistake_in("charity,budget,a") == "1: a row of hours must follow the header"
-  expect mistake_in("charity,budget,a\n" + each("Shelter,5,1", "hours,5,1"))
-    == `2: the second row must be "hours", an empty cell and each skill's hours`
-  expect mistake_in("charity,budget,a\nhours,")
-    == "2: expected 3 cells, as in the header, but found 2"
-  expect mistake_in("charity,budget,a,\nhours,,1,1") == "1: a skill has no name"
-  expect mistake_in("charity,budget,a,A\nhours,,1,1") == "1: the skill A is listed twice"
-  expect mistake_in("charity,budget,a\nhours,,0") == "2: the hours of a must be more than 0"
-  expect mistake_in(top) == "2: at least one charity must follow the hours"
-}
-
-test "a mistake in a charity's row" {
-  not_number = "must be a number such as 0, 12, 7.5 or 25/3, not"
-  expect mistake_in(top + "A,1,1,1,1") == "3: expected 4 cells, as in the header, but found 5"
-  expect mistake_in(top + ",1,1,1") == "3: a charity has no name"
-  expect mistake_in(top + "Café,1,1,1\n\nCAFÉ,1,1,1") == "5: the charity CAFÉ is listed twice"
-  expect mistake_in(top + "A,0.0,1,1") == "3: the budget of A must be more than 0"
-  expect mistake_in(top + "A,-5,1,1") == "3: the budget of A {not_number} \"-5\""
-  expect mistake_in(top + "A,5,1,") == "3: the rating of carpentry by A {not_number} \"\""
-  expect mistake_in(top + "A,5,0,0")
-    == "3: A rates every skill 0, so it has nothing to spend its budget on"
-  expect mistake_in(top + "\"A,5,1,1") == "3: a quote isn't closed"
-}
-
 type Cell = empty | blank | number | padded | with_comma | with_quote | with_break | padded_quotes
 
 // How a cell is written, and what it holds.
@@ -95,6 +63,36 @@ test "a sheet is split into its cells, on the lines where they start" (
   }
 
   expect read_rows(text) == expected
+}
+
+// Mistakes.
+
+test "a mistake in the first two rows" {
+  bad_header = `1: the first row must be "charity,budget," and then the skills' names`
+  expect mistake_in("") == "1: the sheet is empty"
+  expect mistake_in(each("charity", "charity,budget", "name,points,design")) == bad_header
+  expect mistake_in("charity,budget,a") == "1: a row of hours must follow the header"
+  expect mistake_in("charity,budget,a\n" + each("Shelter,5,1", "hours,5,1"))
+    == `2: the second row must be "hours", an empty cell and each skill's hours`
+  expect mistake_in("charity,budget,a\nhours,")
+    == "2: expected 3 cells, as in the header, but found 2"
+  expect mistake_in("charity,budget,a,\nhours,,1,1") == "1: a skill has no name"
+  expect mistake_in("charity,budget,a,A\nhours,,1,1") == "1: the skill A is listed twice"
+  expect mistake_in("charity,budget,a\nhours,,0") == "2: the hours of a must be more than 0"
+  expect mistake_in(top) == "2: at least one charity must follow the hours"
+}
+
+test "a mistake in a charity's row" {
+  not_number = "must be a number such as 0, 12, 7.5 or 25/3, not"
+  expect mistake_in(top + "A,1,1,1,1") == "3: expected 4 cells, as in the header, but found 5"
+  expect mistake_in(top + ",1,1,1") == "3: a charity has no name"
+  expect mistake_in(top + "Café,1,1,1\n\nCAFÉ,1,1,1") == "5: the charity CAFÉ is listed twice"
+  expect mistake_in(top + "A,0.0,1,1") == "3: the budget of A must be more than 0"
+  expect mistake_in(top + "A,-5,1,1") == "3: the budget of A {not_number} \"-5\""
+  expect mistake_in(top + "A,5,1,") == "3: the rating of carpentry by A {not_number} \"\""
+  expect mistake_in(top + "A,5,0,0")
+    == "3: A rates every skill 0, so it has nothing to spend its budget on"
+  expect mistake_in(top + "\"A,5,1,1") == "3: a quote isn't closed"
 }
 
 // Types the name in capitals, or with a wider or an invisible character, wherever the slips say.
@@ -129,6 +127,14 @@ test "a total is refused however it's typed and wherever it is, but not a fuller
   } else {
     expect mistake_in(text) == "no mistake"
   }
+}
+
+// Stray quotes.
+
+test "a stray quote is a mistake, and doesn't swallow the next charity" {
+  expect mistake_in(top + "The \"Hub\",1,1,1") == "3: an unquoted cell contains a quote"
+  expect mistake_in(top + "\"A,1,1,1\n\"B\",1,1,1")
+    == "4: there's text after a cell's closing quote"
 }
 
 test "only a charity's name can't have a line break, and only once it's trimmed" {
