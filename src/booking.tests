@@ -69,7 +69,8 @@ test "only a wanted skill has to be whole slots, and the first that isn't is nam
     == [none, 1, 3, 2, 1]
 }
 
-// The three rules, in the ticket's words.
+// Each skill keeps its total, and each charity's total is rounded down or up. The model only ever
+// tries a share rounded down or up, which is the other rule.
 fn keeps_rules(whole: Int, shares: [List<Int>], slots: [List<Int>]) -> Bool {
   (every skill in 0..shares[0].size {
     slots.sum(row => row[skill]) * whole == shares.sum(row => row[skill])
@@ -81,9 +82,9 @@ fn keeps_rules(whole: Int, shares: [List<Int>], slots: [List<Int>]) -> Bool {
 
 fn left_out(slots: [List<Int>]) -> Int { slots.count(row => row.sum() == 0) }
 
-// Rounds each share up if the rules can still be kept, without leaving too many charities out, by
-// trying all the choices that are left.
-fn model(
+// Tries each share that's left up and then down, and stops at the first choices that keep the rules
+// without leaving too many charities out. Returns whether there are any.
+fn try_choices(
   whole: Int,
   shares: [List<Int>],
   most_left_out: Int,
@@ -93,12 +94,13 @@ fn model(
   (charity, skill) =
     left.first() else return keeps_rules(whole, shares, slots) and left_out(slots) <= most_left_out
   slots[charity][skill] += 1
-  if model(whole, shares, most_left_out, edit slots, left[1..]) { return true }
+  if try_choices(whole, shares, most_left_out, edit slots, left[1..]) { return true }
   slots[charity][skill] -= 1
-  model(whole, shares, most_left_out, edit slots, left[1..])
+  try_choices(whole, shares, most_left_out, edit slots, left[1..])
 }
 
-fn modeled(whole: Int, shares: [List<Int>], most_left_out: Int) -> List<List<Int>>? {
+// The slow model of `book`. It's none if the rules would leave more charities out than that.
+fn model_bookings(whole: Int, shares: [List<Int>], most_left_out: Int) -> List<List<Int>>? {
   var uneven = List<(Int, Int)>()
   for charity, row in shares {
     for skill, share in row {
@@ -108,7 +110,7 @@ fn modeled(whole: Int, shares: [List<Int>], most_left_out: Int) -> List<List<Int
 
   uneven.sort_by(((charity, skill)) => (-(shares[charity][skill] % whole), charity, skill))
   var slots = shares.map(row => row.map(share => share / whole))
-  if model(whole, shares, most_left_out, edit slots, uneven) { slots } else { none }
+  if try_choices(whole, shares, most_left_out, edit slots, uneven) { slots } else { none }
 }
 
 // Adds a last charity, whose shares make each skill's total whole.
@@ -124,7 +126,7 @@ test "agrees with a plain model" (seed: u64, charities: Charities, skills: Skill
   var rng = random.new(seed)
   drawn = List.filled_by(charities - 1, _ => List.filled_by(skills, _ => rng.below(3 * whole)))
   shares = completed(whole, drawn, skills)
-  expect booked(whole, shares) == modeled(whole, shares, most_left_out: charities)
+  expect booked(whole, shares) == model_bookings(whole, shares, most_left_out: charities)
 }
 
 test "for everyone, agrees with the model that leaves the fewest out" (seed: u64, skills: Skills) {
@@ -137,8 +139,8 @@ test "for everyone, agrees with the model that leaves the fewest out" (seed: u64
 
   shares = completed(whole, drawn, skills)
   (plain, slots) = (booked(whole, shares), booked(whole, shares, is_for_everyone: true))
-  expect slots == modeled(whole, shares, most_left_out: left_out(slots))
-  expect modeled(whole, shares, most_left_out: left_out(slots) - 1) is none
+  expect slots == model_bookings(whole, shares, most_left_out: left_out(slots))
+  expect model_bookings(whole, shares, most_left_out: left_out(slots) - 1) is none
   expect left_out(slots) < left_out(plain) or slots == plain
 }
 

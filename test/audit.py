@@ -233,8 +233,8 @@ def generate(rng, charities, skills, top, denominators=(1, 1, 1, 2, 3)):
     return [number(1) for _ in range(skills)], [number(1) for _ in range(charities)], ratings
 
 
-def main():
-    rng = random.Random(1)
+def check_small_reports(rng):
+    """Audits each market again with one charity's ratings scaled, which must change no price."""
     for _ in range(450):
         top = rng.choice([1, 2, 10, 10**30])
         denominators = rng.choice([(1, 1, 1, 2, 3), (1, 1, 1, 2, 3), (1, 7, 8, 10, 125, 10**9)])
@@ -244,24 +244,32 @@ def main():
         ratings[who] = [rating * factor for rating in ratings[who]]
         assert audit(rng, hours, budgets, ratings) == prices
 
-    # Far more than a company would have: many charities, many skills, and then many ties.
+
+def check_large_reports(rng):
+    """Far more than a company would have: many charities, many skills, and then many ties."""
     audit(rng, *generate(rng, 1000, 20, 1000))
     audit(rng, *generate(rng, 20, 100, 100))
     audit(rng, [7] * 20, [3] * 500, [list(range(20))] * 500)
 
+
+def check_small_bookings(rng):
     for _ in range(400):
         _, budgets, ratings = generate(rng, rng.randint(1, 7), rng.randint(1, 7), rng.choice([1, 2, 10]))
         most = rng.choice([2, 10, 10**30])
         slot = Fraction(rng.choice([1, 2, 7]), rng.choice([1, 1, 3, 4, 10**30]))
         audit_bookings(rng, [rng.randint(1, most) for _ in ratings[0]], budgets, ratings, slot)
 
-    # The size that bookings have to be quick at, with a tiny slot, and then with many ties.
+
+def check_large_bookings(rng):
+    """The size that bookings have to be quick at, with a tiny slot, and then with many ties."""
     _, budgets, ratings = generate(rng, 1000, 30, 1000, [1])
     counts = [rng.randint(1, 1000) * 10**30 for _ in range(30)]
     audit_bookings(rng, counts, budgets, ratings, Fraction(1, 10**30))
     audit_bookings(rng, [17] * 30, [3] * 1000, [[1] * 30] * 1000, Fraction(2))
 
-    # Uneven budgets and few slots, so that --everyone often helps, and often can't help them all.
+
+def check_everyone_in_small_markets(rng):
+    """Uneven budgets and few slots, so that --everyone often helps, and often can't help them all."""
     seen = Counter()
     for _ in range(300):
         _, budgets, ratings = generate(rng, rng.randint(4, 9), rng.randint(1, 4), rng.choice([1, 2, 10]))
@@ -271,7 +279,9 @@ def main():
         seen[after > before, after == len(budgets)] += 1
     assert len(seen) == 4 and min(seen.values()) >= 10, seen
 
-    # At full size, 500 shares of 0.1 slots need every one of 500 shares of 1.9 to be rounded down.
+
+def check_everyone_in_large_markets(rng):
+    # 500 shares of 0.1 slots need every one of 500 shares of 1.9 to be rounded down.
     wants = [at // 2 % 30 for at in range(1000)]
     ratings = [[int(skill == wanted) for skill in range(30)] for wanted in wants]
     counts = [wants.count(skill) for skill in range(30)]
@@ -279,6 +289,16 @@ def main():
 
     # With only 30 slots, 970 warnings have to be written.
     assert audit_everyone(rng, [1] * 30, [19, 1] * 500, ratings, Fraction(2)) == (30, 30)
+
+
+def main():
+    rng = random.Random(1)
+    check_small_reports(rng)
+    check_large_reports(rng)
+    check_small_bookings(rng)
+    check_large_bookings(rng)
+    check_everyone_in_small_markets(rng)
+    check_everyone_in_large_markets(rng)
 
 
 if __name__ == "__main__":
