@@ -207,6 +207,26 @@ test "--csv puts an apostrophe before a name that could run as a formula" with s
   })
 }
 
+test "--csv guards only the start of a printed name" with scenarios {
+  input = """
+    charity,budget,design
+    hours,,6
+    A;=1+1,1,1
+    \u{200e}=1+1,1,1
+    Sub-total,1,1
+    """
+  rows = """
+    charity,skill,slots,hours
+    A;=1+1,design,1,2
+    '=1+1,design,1,2
+    Sub-total,design,1,2
+
+    """
+  with_tool(() => {
+    expect run_command("--book 2 --csv", input: input) == CommandResult { stdout: rows }
+  })
+}
+
 test "only the CSV puts an apostrophe before a name" with scenarios {
   input = "charity,budget,design\nhours,,2\n@Home,10,1\n"
   bookings = """

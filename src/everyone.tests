@@ -168,6 +168,34 @@ test "--everyone still books a sheet that has no room for every small charity" w
   })
 }
 
+test "the warnings come in the sheet's order" with scenarios {
+  input = """
+    charity,budget,design
+    hours,,12
+    Zoo,1,1
+    Hospice,54,1
+    City Farm,3,1
+    Library,2,1
+    """
+  bookings = """
+    design, in 3 slots of 4 hours:
+      Zoo: 0 hours, for a share of 0.2.
+      Hospice: 8 hours, for a share of 10.8.
+      City Farm: 4 hours, for a share of 0.6.
+      Library: 0 hours, for a share of 0.4.
+
+    Zoo books 0 hours, for 0 points: 1 under its budget.
+    Hospice books 8 hours, for 40 points: 14 under its budget.
+    City Farm books 4 hours, for 20 points: 17 over its budget.
+    Library books 0 hours, for 0 points: 2 under its budget.
+
+    """
+  with_tool(() => {
+    expect run_command("--book 4 --everyone", input: input)
+      == CommandResult { stdout: bookings, stderr: no_slot_for("Zoo") + no_slot_for("Library") }
+  })
+}
+
 test "--everyone warns of a charity that has no row in the CSV" with scenarios {
   input = "charity,budget,design\nhours,,12\nHospice,27,1\nLibrary,1,1\nZoo,2,1\n"
   with_tool(() => {
@@ -175,6 +203,14 @@ test "--everyone warns of a charity that has no row in the CSV" with scenarios {
       stdout: "charity,skill,slots,hours\nHospice,design,2,8\nZoo,design,1,4\n",
       stderr: no_slot_for("Library"),
     }
+  })
+}
+
+// NOTES.md asks whether this should change.
+test "a warning escapes the brace of a name that begins like JSON" with scenarios {
+  input = "charity,budget,design\nhours,,1\nHospice,9,1\n\"\{\"\"a\",1,1\n"
+  with_tool(() => {
+    expect run_command("--book 1 --everyone", input: input).stderr == no_slot_for(`\x7b"a`)
   })
 }
 

@@ -72,7 +72,7 @@ test "reads a file or standard input" with scenarios {
 }
 
 test "the README's example" with scenarios {
-  beginning = """
+  spring_report = """
     Skill        Hours  Points an hour
     design       40     25/9 (about 2.78)
     bookkeeping  30     10/3 (about 3.33)
@@ -80,10 +80,85 @@ test "the README's example" with scenarios {
 
     Food Bank spends 100 points, at 1.8 usefulness per point.
       30 hours of bookkeeping, for 100 points.
+      No design: rated 2, it gives only 0.72 per point. Its price would have to fall to 10/9 (about 1.11).
+      No carpentry: rated 3, it gives only 0.675 per point. Its price would have to fall to 5/3 (about 1.67).
+
+    Youth Theatre spends 60 points, at 1.8 usefulness per point.
+      18.4 hours of design, for 460/9 (about 51.11) points.
+      2 hours of carpentry, for 80/9 (about 8.89) points.
+      No bookkeeping: rated 1, it gives only 0.3 per point. Its price would have to fall to 5/9 (about 0.556).
+
+    Animal Shelter spends 80 points, at 2.025 usefulness per point.
+      18 hours of carpentry, for 80 points.
+      No design: rated 1, it gives only 0.36 per point. Its price would have to fall to 40/81 (about 0.494).
+      No bookkeeping: rated 0, so it's of no use at any price.
+
+    Literacy Project spends 60 points, at 2.52 usefulness per point.
+      21.6 hours of design, for 60 points.
+      No bookkeeping: rated 4, it gives only 1.2 per point. Its price would have to fall to 100/63 (about 1.59).
+      No carpentry: rated 0, so it's of no use at any price.
+
     """
   with_tool(() => {
     write_file("spring.csv", spring)
-    expect run_command("spring.csv").stdout.starts_with(beginning)
+    expect run_command("spring.csv") == CommandResult { stdout: spring_report }
+  })
+}
+
+test "reports a tie, and a skill that nobody wants" with scenarios {
+  input = """
+    charity,budget,design,legal,catering
+    hours,,6,3,2.5
+    Hospice,20,0.5,1,0
+    Library,20,1/3,0,0
+    """
+  printed = """
+    Skill     Hours  Points an hour
+    design    6      10/3 (about 3.33)
+    legal     3      20/3 (about 6.67)
+    catering  2.5    0 (nobody wants it, so the company keeps these hours)
+
+    Hospice spends 20 points, at 0.15 usefulness per point.
+      3 hours of legal, for 20 points.
+      No design: rated 0.5, it's just as good value, so a swap would gain nothing.
+      No catering: rated 0, so it's of no use at any price.
+
+    Library spends 20 points, at 0.1 usefulness per point.
+      6 hours of design, for 20 points.
+      No legal: rated 0, so it's of no use at any price.
+      No catering: rated 0, so it's of no use at any price.
+
+    """
+  with_tool(() => {
+    expect run_command("", input: input) == CommandResult { stdout: printed }
+  })
+}
+
+test "reports on a sheet as a spreadsheet saves it" with scenarios {
+  input = [
+    "\u{feff}Charity, Budget, \"design, web\", legal",
+    "Hours, , 7.50, 4",
+    ",,,",
+    "\"Mind, Body\" , 25/3, 3, 1",
+    "Zoo, 10, .5, 2",
+    "",
+  ].join("\r\n")
+  printed = """
+    Skill        Hours  Points an hour
+    design, web  7.5    10/9 (about 1.11)
+    legal        4      2.5
+
+    Mind, Body spends 25/3 (about 8.33) points, at 2.7 usefulness per point.
+      7.5 hours of design, web, for 25/3 (about 8.33) points.
+      No legal: rated 1, it gives only 0.4 per point. Its price would have to fall to 10/27 (about 0.370).
+
+    Zoo spends 10 points, at 0.8 usefulness per point.
+      4 hours of legal, for 10 points.
+      No design, web: rated 0.5, it gives only 0.45 per point. Its price would have to fall to 0.625.
+
+    """
+  with_tool(() => {
+    expect run_command("-", input: input) == CommandResult { stdout: printed }
   })
 }
 
@@ -112,7 +187,8 @@ test "one long number doesn't stall the report, whatever its form and wherever i
 
 test "says what's wrong, and prints no prices" with scenarios {
   with_tool(() => {
-    expect run_command("x") == failure(2, "\"x\": no such file or folder")
+    missing = each("x", "missing.csv")
+    expect run_command(missing) == failure(2, "\"{missing}\": no such file or folder")
     expect run_command("", input: "{small_sheet}\nZoo,0,1,1,1")
       == failure(1, "line 5: the budget of Zoo must be more than 0")
     write_file("latin.csv", [0x43, 0xe9])
@@ -129,6 +205,11 @@ test "names the first skill that isn't whole slots, after any mistake in the she
       == failure(1, "design has 3 hours, which isn't a whole number of slots of 2 hours")
     expect run_command("--book 2", input: "{small_sheet}\nZoo,0,1,1,1")
       == failure(1, "line 5: the budget of Zoo must be more than 0")
+
+    no_rating = "charity,budget,design,legal\nhours,,8,4\nHospice,10,1,2\nLibrary,10,3,\n"
+    not_number = `must be a number such as 0, 12, 7.5 or 25/3, not ""`
+    expect run_command("--book 5", input: no_rating)
+      == failure(1, "line 4: the rating of legal by Library {not_number}")
   })
 }
 

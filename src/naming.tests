@@ -15,6 +15,44 @@ test "a name can't control the terminal or forge a line" with scenarios {
   })
 }
 
+test "the report replaces a name's controls, and drops its direction marks" with scenarios {
+  input = """
+    charity,budget,"web
+    design",legal\u{200f}
+    hours,,4,2
+    Hos\u{1b}pice,10,1,0
+    \u{200e}Library,10,1,3
+    """
+  printed = """
+    Skill       Hours  Points an hour
+    web\u{fffd}design  4      2.5
+    legal       2      5
+
+    Hos\u{fffd}pice spends 10 points, at 0.4 usefulness per point.
+      4 hours of web\u{fffd}design, for 10 points.
+      No legal: rated 0, so it's of no use at any price.
+
+    Library spends 10 points, at 0.6 usefulness per point.
+      2 hours of legal, for 10 points.
+      No web\u{fffd}design: rated 1, it gives only 0.4 per point. Its price would have to fall to 5/3 (about 1.67).
+
+    """
+  with_tool(() => {
+    expect run_command("", input: input) == CommandResult { stdout: printed }
+  })
+}
+
+test "a name can't control the terminal through an error either" with scenarios {
+  with_tool(() => {
+    expect run_command("", input: "charity,budget,a\u{1b}\nhours,,1\nB\u{200f},1,") == failure(
+      1,
+      `line 3: the rating of a\x1b by B\xe2\x80\x8f must be a number such as 0, 12, 7.5 or 25/3, not ""`,
+    )
+    expect run_command("--book 2", input: "charity,budget,a\u{1b}\nhours,,1\nB,1,1")
+      == failure(1, "a\u{fffd} has 1 hour, which isn't a whole number of slots of 2 hours")
+  })
+}
+
 fn report_on(text: Str) -> Text {
   market = sheet.read_market(text)
   report.write(market, auction.clear(market))
