@@ -3,7 +3,7 @@ import ./booking { Bookings }
 import ./clearing { Outcome }
 import ./fraction { Fraction }
 import ./market { Market }
-import ./naming
+import ./naming { Name }
 import ./numerals { show }
 import ./report { with_unit }
 
@@ -11,7 +11,7 @@ fn skill_block(market: Market, outcome: Outcome, bookings: Bookings, skill: Size
   proved require clearing.fits(market, outcome) and bookings.fits(outcome)
   proved require skill < market.skills.size
 
-  name = naming.printable(market.skills[skill].name)
+  name = market.skills[skill].name
   if outcome.prices[skill].is_zero() { return "{name}: nobody wants it.\n" }
   slots = market.skills[skill].hours.div(bookings.slot)
   var block = "{name}, in {with_unit(slots, "slot")} of {with_unit(bookings.slot, "hour")}:\n"
@@ -19,7 +19,7 @@ fn skill_block(market: Market, outcome: Outcome, bookings: Bookings, skill: Size
     if outcome.hours[at][skill].is_zero() { continue }
     hours = with_unit(bookings.hours_of(at, skill), "hour")
     share = show(outcome.hours_of(at, skill))
-    block += "  {naming.printable(charity.name)}: {hours}, for a share of {share}.\n"
+    block += "  {charity.name}: {hours}, for a share of {share}.\n"
   }
 
   block
@@ -39,7 +39,7 @@ fn charity_line(market: Market, outcome: Outcome, bookings: Bookings, charity: S
   hours = with_unit(bookings.total_hours(charity), "hour")
   points = bookings.points(outcome, charity)
   cost = "{with_unit(points, "point")}: {against_budget(points, buyer.budget)}"
-  "{naming.printable(buyer.name)} books {hours}, for {cost}.\n"
+  "{buyer.name} books {hours}, for {cost}.\n"
 }
 
 pub fn write(market: Market, outcome: Outcome, bookings: Bookings) -> Text {
@@ -57,11 +57,11 @@ pub fn write(market: Market, outcome: Outcome, bookings: Bookings) -> Text {
   output
 }
 
-// The printed names of the charities that book nothing.
-pub fn names_left_out(market: Market, bookings: Bookings) -> List<Text> {
+// The names of the charities that book nothing.
+pub fn names_left_out(market: Market, bookings: Bookings) -> List<Name> {
   proved require bookings.slots.size == market.charities.size
 
-  bookings.with_nothing().map(at => naming.printable(market.charities[at].name))
+  bookings.with_nothing().map(at => market.charities[at].name)
 }
 
 // A spreadsheet would run this CSV cell as a formula. Quotes around it don't stop that.
@@ -76,10 +76,10 @@ fn needs_apostrophe(printed: Str) -> Bool {
   printed.get(printed.bytes.skip(0, "'")) is some('=' | '+' | '-' | '@')
 }
 
-fn csv_cell(name: Str) -> Text {
+fn csv_cell(name: Name) -> Text {
   claim not is_formula(result.bytes)
 
-  printed = naming.printable(name)
+  printed = "{name}"
   cell = if needs_apostrophe(printed) { "'{printed}" } else { printed }
   if cell.has(',') or cell.has('"') { "\"{cell.replace("\"", "\"\"")}\"" } else { cell }
 }

@@ -6,7 +6,7 @@ import ./auction
 import ./booking
 import ./booking_report
 import ./market { Amount }
-import ./naming
+import ./naming { Name }
 import ./numerals
 import ./report
 import ./sheet
@@ -54,7 +54,7 @@ Slot is FromText {
 data Uneven { message: Text }
 
 // What to print, and the names of the charities to warn about.
-data Output { text: Text, left_out: List<Text> = [] }
+data Output { text: Text, left_out: List<Name> = [] }
 
 table Failure | exit_code: u8 {
   bad_sheet   | 1
@@ -66,9 +66,9 @@ fn Failure.report(self, message: Str) -> u8 {
   io.report(@exit_code, "volunteer-market: {system.unquoted_line(message)}")
 }
 
-fn warn_of(left_out: [Text]) {
+fn warn_of(left_out: [Name]) {
   for name in left_out {
-    Log.line("volunteer-market: no slot is left for {system.unquoted_line(name)}")
+    Log.line("volunteer-market: no slot is left for {system.unquoted_line("{name}")}")
   }
 }
 
@@ -129,8 +129,7 @@ fn bookings_for(text: Str, slot: Amount, is_csv: Bool, is_for_everyone: Bool = f
   claim if succeeds and is_for_everyone {
     any booking.book(_, _, _) returned bookings {
       any auction.clear(market) returned _ {
-        result.left_out
-          == bookings.with_nothing().map(at => naming.printable(market.charities[at].name))
+        result.left_out == bookings.with_nothing().map(at => market.charities[at].name)
       }
     }
   }
@@ -139,7 +138,7 @@ fn bookings_for(text: Str, slot: Amount, is_csv: Bool, is_for_everyone: Bool = f
 
   market = sheet.read_market(text)
   if booking.first_uneven_skill(market, slot) is some(at) {
-    name = naming.printable(market.skills[at].name)
+    name = market.skills[at].name
     hours = report.with_unit(market.skills[at].hours, "hour")
     length = report.with_unit(slot, "hour")
     fail Uneven { message: "{name} has {hours}, which isn't a whole number of slots of {length}" }

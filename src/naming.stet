@@ -2,6 +2,14 @@
 import printf
 import unicode
 
+// Put a name straight into a sentence, as in "{skill.name}", and it's printed safely. Only the
+// sheet's messages about mistakes quote `typed`, and main escapes those.
+pub data Name { typed: Text }
+
+pub Name is Shown {
+  fn text(self) -> Text { printable(@typed) }
+}
+
 // These are invisible and harmless, and are common in Hebrew and Arabic text.
 fn is_direction_mark(char: Char) -> Bool { char is '\u{61c}' | '\u{200e}' | '\u{200f}' }
 
@@ -17,7 +25,7 @@ fn without(text: Str, is_dropped: fn(Char) -> Bool) -> Text {
 }
 
 // A name could hold a terminal's escapes or a line break, so each of those becomes U+FFFD.
-pub fn printable(text: Str) -> Text {
+fn printable(text: Str) -> Text {
   printf.replace_control_chars(without(text, is_direction_mark))
 }
 

@@ -4,7 +4,6 @@ import ./clearing { Outcome }
 import ./fraction { Fraction }
 import ./lemmas
 import ./market { Market }
-import ./naming
 import ./numerals { show }
 import ./reasons { Reason }
 
@@ -23,7 +22,7 @@ fn price_table(market: Market, outcome: Outcome) -> Text {
       ""
     }
 
-    rows.push([naming.printable(skill.name), show(skill.hours), "{show(price)}{remark}"])
+    rows.push(["{skill.name}", show(skill.hours), "{show(price)}{remark}"])
   }
 
   unicode.format_table(rows, [])
@@ -81,7 +80,7 @@ pub fn write(market: Market, outcome: Outcome) -> Text {
   var report = price_table(market, outcome)
   for charity in 0..market.charities.size {
     report += "\n"
-    for line in charity_lines(market, outcome, charity) { report += "{naming.printable(line)}\n" }
+    for line in charity_lines(market, outcome, charity) { report += "{line}\n" }
   }
 
   report

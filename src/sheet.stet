@@ -7,7 +7,7 @@ import csv
 import unicode
 import ./fraction { Fraction }
 import ./market { Amount, Charity, Market, Skill }
-import ./naming
+import ./naming { Name }
 import ./numerals { meaning, means }
 
 // Every row has a name and a budget before its cells for the skills.
@@ -31,11 +31,11 @@ pub spec fn Row.cell(self, column: Int) -> [u8] {
 pub spec fn Row.for_skill(self, skill: Int) -> [u8] { @cell(first_skill_column + skill) }
 
 pub spec fn is_skill_of(header: Row, offer: Row, at: Int, skill: Skill) -> Bool {
-  skill.name == header.for_skill(at) and means(offer.for_skill(at), skill.hours)
+  skill.name.typed == header.for_skill(at) and means(offer.for_skill(at), skill.hours)
 }
 
 pub spec fn is_charity_of(row: Row, charity: Charity) -> Bool {
-  charity.name == row.cell(0)
+  charity.name.typed == row.cell(0)
     and means(row.cell(1), charity.budget)
     and row.cells.size == first_skill_column + charity.ratings.size
     and every skill, rating in charity.ratings {
@@ -197,7 +197,8 @@ fn read_skills(header: Row, offer: Row) -> List<Skill> {
     }
 
     name = header.name(column, "skill", edit names)
-    skills.push(Skill { name, hours: offer.amount(column, "the hours of {name}") })
+    hours = offer.amount(column, "the hours of {name}")
+    skills.push(Skill { name: Name { typed: name }, hours })
   }
 
   skills
@@ -225,7 +226,7 @@ fn read_charity(row: Row, skills: [Skill], edit names: Set<Text>) -> Charity {
     invariant ratings.size == at
     invariant every earlier, rating in ratings { means(row.for_skill(earlier), rating) }
 
-    ratings.push(row.number(first_skill_column + at, "the rating of {skill.name} by {name}"))
+    ratings.push(row.number(first_skill_column + at, "the rating of {skill.name.typed} by {name}"))
   }
 
   if ratings.all(rating => rating.is_zero()) {
@@ -247,7 +248,7 @@ fn read_charity(row: Row, skills: [Skill], edit names: Set<Text>) -> Charity {
     ratings[wanted].has_sign_of(numerators[wanted].value(), rating_denominator.value())
   }
 
-  Charity { name, budget, ratings: numerators, rating_denominator }
+  Charity { name: Name { typed: name }, budget, ratings: numerators, rating_denominator }
 }
 
 fn market_of(rows: [Row]) -> Market {
