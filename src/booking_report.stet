@@ -4,8 +4,7 @@ import ./clearing { Outcome }
 import ./fraction { Fraction }
 import ./market { Market }
 import ./naming { Name }
-import ./numerals { show }
-import ./report { with_unit }
+import ./numerals { show, with_unit }
 
 fn skill_block(market: Market, outcome: Outcome, bookings: Bookings, skill: Size) -> Text {
   proved require clearing.fits(market, outcome) and bookings.fits(outcome)

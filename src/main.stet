@@ -139,8 +139,8 @@ fn bookings_for(text: Str, slot: Amount, is_csv: Bool, is_for_everyone: Bool = f
   market = sheet.read_market(text)
   if booking.first_uneven_skill(market, slot) is some(at) {
     name = market.skills[at].name
-    hours = report.with_unit(market.skills[at].hours, "hour")
-    length = report.with_unit(slot, "hour")
+    hours = numerals.with_unit(market.skills[at].hours, "hour")
+    length = numerals.with_unit(slot, "hour")
     fail Uneven { message: "{name} has {hours}, which isn't a whole number of slots of {length}" }
   }
 

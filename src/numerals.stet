@@ -185,3 +185,9 @@ pub fn show_bare(number: Fraction) -> Text {
 
   exact_decimal(number) else "{number.numerator.decimal()}/{number.denominator.decimal()}"
 }
+
+// Writes a number of things, as in "1 hour" or "2.5 hours".
+pub fn with_unit(number: Fraction, unit: Str) -> Text {
+  is_one = number == Fraction.whole(fraction.one())
+  "{show(number)} {unit}{if is_one { "" } else { "s" }}"
+}

@@ -1,6 +1,8 @@
 import tasks
 
-fn shown(text: Str) -> Text { show(parse(text) else panic("that's a number")) }
+fn number_in(text: Str) -> Fraction { parse(text) else panic("that's a number") }
+
+fn shown(text: Str) -> Text { show(number_in(text)) }
 
 test "a number whose decimals end is written as a decimal" {
   expect ["0", "100", "007", "7.50", ".5", "3.", "30/4", "1/1024"].map(text => shown(text))
@@ -35,4 +37,9 @@ test "a tiny number is rounded promptly" {
   zeros = "0".repeat(100_000)
   text = tasks.isolated(limits: tasks.Limits { cpu: :total(5s) }, () => shown("1/3{zeros}"))
   expect text == "1/3{zeros} (about 0.{zeros}333)"
+}
+
+test "a unit is singular only for exactly 1" {
+  expect ["1", "2/2", "0", "0.5", "2"].map(text => with_unit(number_in(text), "hour"))
+    == ["1 hour", "1 hour", "0 hours", "0.5 hours", "2 hours"]
 }

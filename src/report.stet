@@ -4,13 +4,8 @@ import ./clearing { Outcome }
 import ./fraction { Fraction }
 import ./lemmas
 import ./market { Market }
-import ./numerals { show }
+import ./numerals { show, with_unit }
 import ./reasons { Reason }
-
-pub fn with_unit(number: Fraction, unit: Str) -> Text {
-  is_one = number == Fraction.whole(fraction.one())
-  "{show(number)} {unit}{if is_one { "" } else { "s" }}"
-}
 
 fn price_table(market: Market, outcome: Outcome) -> Text {
   var rows: List<List<Text>> = [["Skill", "Hours", "Points an hour"]]
