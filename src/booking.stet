@@ -347,7 +347,7 @@ fn round_shares(
   })
 }
 
-pub fn book(outcome: Outcome, slot: Amount, is_for_everyone: Bool = false) -> Bookings {
+pub fn book(outcome: Outcome, slot: Amount, is_for_everyone: Bool) -> Bookings {
   proved require has_whole_slots(outcome, slot)
 
   // There are always bookings. The recursion is the library's, which halves a long number.

@@ -2,7 +2,7 @@
 import ./booking { Bookings }
 import ./clearing { Outcome }
 import ./fraction { Fraction }
-import ./market { Market }
+import ./market { Amount, Market, Skill }
 import ./naming { Name }
 import ./numerals { show, with_unit }
 
@@ -54,6 +54,11 @@ pub fn write(market: Market, outcome: Outcome, bookings: Bookings) -> Text {
   }
 
   output
+}
+
+pub fn why_uneven(skill: Skill, slot: Amount) -> Text {
+  (hours, length) = (with_unit(skill.hours, "hour"), with_unit(slot, "hour"))
+  "{skill.name} has {hours}, which isn't a whole number of slots of {length}"
 }
 
 // The names of the charities that book nothing.

@@ -270,7 +270,8 @@ test "no cell of the CSV is a formula, and each name can be read back" (pieces: 
   if printed.is_empty() { return }
   market = sheet.read_market("charity,budget,\"{name}\"\nhours,,1\n\"{name}\",1,1")
   hour = Fraction.whole(fraction.one())
-  cells = csv.rows(write_csv(market, booking.book(auction.clear(market), hour)), ',')[1]
+  bookings = booking.book(auction.clear(market), hour, is_for_everyone: false)
+  cells = csv.rows(write_csv(market, bookings), ',')[1]
   for cell in cells { expect not "=+-@".bytes.has(cell[0]) }
 
   expect cells.map(cell => Text(unmarked(cell))) == [printed, printed, "1", "1"]

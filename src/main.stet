@@ -3,13 +3,16 @@ import cli
 import io
 import system
 import ./auction
-import ./booking
+import ./booking { Bookings }
 import ./booking_report
-import ./market { Amount }
+import ./clearing { Outcome }
+import ./market { Amount, Market }
 import ./naming { Name }
 import ./numerals
 import ./report
 import ./sheet
+
+const command_name = "volunteer-market"
 
 // Finds the exact prices at which charities share a company's volunteer hours.
 //
@@ -50,11 +53,23 @@ Slot is FromText {
   fn read(text: Str) -> Slot? { Slot { hours: try Amount.of(try numerals.parse(text)) } }
 }
 
-// A wanted skill's hours aren't a whole number of slots.
-data Uneven { message: Text }
+// What the options ask for.
+type Job = report | bookings(Request)
+
+data Request { slot: Amount, is_csv: Bool, is_for_everyone: Bool }
+
+fn Options.job(self) -> Job {
+  claim if result is :bookings(request) { @book?.hours == request.slot } else { @book is none }
+
+  slot = @book else return :report
+  :bookings(Request { slot: slot.hours, is_csv: @csv, is_for_everyone: @everyone })
+}
 
 // What to print, and the names of the charities to warn about.
 data Output { text: Text, left_out: List<Name> = [] }
+
+// A wanted skill's hours aren't a whole number of slots.
+data Uneven { message: Text }
 
 table Failure | exit_code: u8 {
   bad_sheet   | 1
@@ -62,13 +77,15 @@ table Failure | exit_code: u8 {
   lost_output | 3
 }
 
+fn with_command_name(line: LogLine) -> LogLine { "{system.unquoted_line(command_name)}: {line}" }
+
 fn Failure.report(self, message: Str) -> u8 {
-  io.report(@exit_code, "volunteer-market: {system.unquoted_line(message)}")
+  io.report(@exit_code, with_command_name(system.unquoted_line(message)))
 }
 
 fn warn_of(left_out: [Name]) {
   for name in left_out {
-    Log.line("volunteer-market: no slot is left for {system.unquoted_line("{name}")}")
+    Log.line(with_command_name("no slot is left for {system.unquoted_line("{name}")}"))
   }
 }
 
@@ -91,108 +108,100 @@ fn report_for(text: Str) -> Text uses nothing {
   report.write(market, auction.clear(market))
 }
 
-fn bookings_for(text: Str, slot: Amount, is_csv: Bool, is_for_everyone: Bool = false) -> Output
-    uses nothing {
-  // Every valid sheet gets its bookings, unless a wanted skill's hours aren't whole slots.
-  claim terminates
-  claim never panics except ["deep recursion"]
+fn check_whole_slots(market: Market, slot: Amount) {
   claim succeeds
-    == (sheet.read_market(text) returns market
-      and every skill in 0..market.skills.size { not booking.is_uneven(market, slot, skill) })
+    == every skill in 0..market.skills.size { not booking.is_uneven(market, slot, skill) }
 
-  // The bookings are for the sheet's market, with the shares that its report has.
-  claim before booking.book(shares, length, everyone) {
-    length == slot and everyone == is_for_everyone and any auction.clear(market) returned outcome {
-      outcome == shares and sheet.is_market_of(sheet.read_rows(text), market)
-    }
-  }
-
-  // They're what is written, and they cover every wanted hour.
-  claim if succeeds {
-    any booking.book(outcome, _, _) returned bookings {
-      any auction.clear(market) returned _ {
-        bookings.books_every_hour(market, outcome)
-          and if is_csv {
-            any booking_report.write_csv(m, b) returned written {
-              m == market and b == bookings and written == result.text
-            }
-          } else {
-            any booking_report.write(m, o, b) returned written {
-              m == market and o == outcome and b == bookings and written == result.text
-            }
-          }
-      }
-    }
-  }
-
-  // With --everyone, the warnings are for those who book nothing in them. Otherwise there are none.
-  claim if succeeds and is_for_everyone {
-    any booking.book(_, _, _) returned bookings {
-      any auction.clear(market) returned _ {
-        result.left_out == bookings.with_nothing().map(at => market.charities[at].name)
-      }
-    }
-  }
-
-  claim if succeeds and not is_for_everyone { result.left_out.is_empty() }
-
-  market = sheet.read_market(text)
   if booking.first_uneven_skill(market, slot) is some(at) {
-    name = market.skills[at].name
-    hours = numerals.with_unit(market.skills[at].hours, "hour")
-    length = numerals.with_unit(slot, "hour")
-    fail Uneven { message: "{name} has {hours}, which isn't a whole number of slots of {length}" }
+    fail Uneven { message: booking_report.why_uneven(market.skills[at], slot) }
+  }
+}
+
+fn Request.output(self, market: Market, outcome: Outcome, bookings: Bookings) -> Output {
+  proved require clearing.fits(market, outcome) and bookings.fits(outcome)
+  claim if @is_csv {
+    result.text == booking_report.write_csv(market, bookings)
+  } else {
+    result.text == booking_report.write(market, outcome, bookings)
   }
 
-  outcome = auction.clear(market)
-  proof booking.shares_are_whole_slots(market, outcome, slot)
-  bookings = booking.book(outcome, slot, is_for_everyone)
-  proof bookings.leaves_no_hour(market, outcome)
+  // With --everyone, the warnings are for those who book nothing. Otherwise there are none.
+  claim if @is_for_everyone {
+    result.left_out == bookings.with_nothing().map(at => market.charities[at].name)
+  } else {
+    result.left_out.is_empty()
+  }
+
   Output {
-    text: if is_csv {
+    text: if @is_csv {
       booking_report.write_csv(market, bookings)
     } else {
       booking_report.write(market, outcome, bookings)
     },
-    left_out: if is_for_everyone { booking_report.names_left_out(market, bookings) } else { [] },
+    left_out: if @is_for_everyone { booking_report.names_left_out(market, bookings) } else { [] },
   }
 }
 
-fn output_for(text: Str, book: Slot?, is_csv: Bool, is_for_everyone: Bool) -> Output uses nothing {
-  claim fails
-    == if book is some(slot) {
-      bookings_for(text, slot.hours, is_csv, is_for_everyone) fails
-    } else {
-      report_for(text) fails
-    }
+fn bookings_for(text: Str, request: Request) -> Output uses nothing {
+  // Every valid sheet gets its bookings, unless a wanted skill's hours aren't whole slots.
+  claim terminates
+  claim never panics except ["deep recursion"]
+  claim succeeds
+    == (sheet.read_market(text) returns market and every skill in 0..market.skills.size {
+      not booking.is_uneven(market, request.slot, skill)
+    })
 
+  // They're for the sheet's market, round the shares that its report has, and cover every wanted
+  // hour.
   claim if succeeds {
-    result
-      == if book is some(slot) {
-        bookings_for(text, slot.hours, is_csv, is_for_everyone)
-      } else {
-        Output { text: report_for(text) }
-      }
+    market = sheet.read_market(text)
+    outcome = auction.clear(market)
+    bookings = booking.book(outcome, request.slot, request.is_for_everyone)
+    sheet.is_market_of(sheet.read_rows(text), market)
+      and bookings.books_every_hour(market, outcome)
+      and result == request.output(market, outcome, bookings)
   }
 
-  if book is some(slot) {
-    bookings_for(text, slot.hours, is_csv, is_for_everyone)
-  } else {
-    Output { text: report_for(text) }
+  market = sheet.read_market(text)
+  check_whole_slots(market, request.slot)
+  outcome = auction.clear(market)
+  proof booking.shares_are_whole_slots(market, outcome, request.slot)
+  bookings = booking.book(outcome, request.slot, request.is_for_everyone)
+  proof bookings.leaves_no_hour(market, outcome)
+  request.output(market, outcome, bookings)
+}
+
+fn output_for(text: Str, job: Job) -> Output uses nothing {
+  // It passes on the job's own answer or failure.
+  claim match job {
+    :report => if fails {
+      report_for(text) fails
+    } else {
+      result == Output { text: report_for(text) }
+    }
+    :bookings(request) => if fails {
+      bookings_for(text, request) fails
+    } else {
+      result == bookings_for(text, request)
+    }
+  }
+
+  match job {
+    :report => Output { text: report_for(text) }
+    :bookings(request) => bookings_for(text, request)
   }
 }
 
-fn print_report(file: cli.FileOrDash?, book: Slot?, is_csv: Bool, is_for_everyone: Bool) -> u8 {
+// Reads the sheet, prints the job's output and any warnings, and returns the exit code.
+fn run(file: cli.FileOrDash?, job: Job) -> u8 {
   // What's printed depends on nothing but the sheet and the options, so a tie is always settled in
   // the same way.
   claim if result == 0 {
     any read_input(from) returned input {
       from == file
         and input.utf8() is some(text)
-        and io.printed() == output_for(text, book, is_csv, is_for_everyone).text
-        and any warn_of(names) returned _ {
-          names == output_for(text, book, is_csv, is_for_everyone).left_out
-        }
+        and io.printed() == output_for(text, job).text
+        and any warn_of(names) returned _ { names == output_for(text, job).left_out }
     }
   }
 
@@ -203,19 +212,18 @@ fn print_report(file: cli.FileOrDash?, book: Slot?, is_csv: Bool, is_for_everyon
   claim match result {
     0 => true
     1 => any read_input(_) returned input {
-      input.utf8() is none
-        or (input.utf8() is some(text) and output_for(text, book, is_csv, is_for_everyone) fails)
+      input.utf8() is none or (input.utf8() is some(text) and output_for(text, job) fails)
     }
     2 => read_input failed _
     else => result == 3 and io.with_stdout failed _
   }
 
-  // No report is printed for a sheet that's refused.
+  // Nothing is printed for a sheet that's refused.
   claim result == 0 or result == Failure.lost_output.exit_code or io.printed() == ""
 
   input = read_input(file) catch e { return Failure.unreadable.report("{e}") }
   text = input.utf8() else return Failure.bad_sheet.report("the sheet must be CSV text in UTF-8")
-  output = output_for(text, book, is_csv, is_for_everyone) catch e {
+  output = output_for(text, job) catch e {
     return match e {
       sheet.Mistake(mistake) => Failure.bad_sheet.report("line {mistake.line}: {mistake.message}")
       Uneven(uneven) => Failure.bad_sheet.report(uneven.message)
@@ -231,6 +239,6 @@ fn print_report(file: cli.FileOrDash?, book: Slot?, is_csv: Bool, is_for_everyon
 }
 
 fn main() -> u8 {
-  options = cli.read<Options>("volunteer-market") catch e { return cli.report(e) }
-  print_report(options.file, options.book, options.csv, options.everyone)
+  options = cli.read<Options>(command_name) catch e { return cli.report(e) }
+  run(options.file, options.job())
 }
