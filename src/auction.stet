@@ -42,6 +42,8 @@ type Auction {
   ledger: ProofOnly<Ledger>,  // the same prices and points, over one denominator
 }
 
+spec fn Auction.point(self) -> Int { books.point(@market, @ledger) }
+
 // The link holds `above / below` points, or else there's none and that's 0.
 spec fn holds(links: Links, charity: Int, skill: Int, above: Int, below: Int) -> Bool {
   if links.amount(charity, skill) is some(points) {
@@ -55,9 +57,7 @@ spec fn Auction.matches_ledger(self) -> Bool {
   @prices.size == @links.skills()
     and (every skill, price in @prices { price.is_ratio(@ledger.price(skill), @ledger.scale) })
     and every c in 0..@links.charities() {
-      every s in 0..@links.skills() {
-        holds(@links, c, s, @ledger.paid(c, s), @ledger.scale * unit(@market))
-      }
+      every s in 0..@links.skills() { holds(@links, c, s, @ledger.paid(c, s), @point()) }
     }
 }
 
@@ -72,7 +72,7 @@ spec fn Auction.is_cleared_for(self, count: Int) -> Bool {
 spec fn Auction.is_bidding(self, newcomer: Int, unspent: Fraction) -> Bool {
   @matches_ledger()
     and is_bidding(@market, @links, @ledger, newcomer)
-    and unspent.is_ratio(books.unspent(@market, @ledger, newcomer), @ledger.scale * unit(@market))
+    and unspent.is_ratio(books.unspent(@market, @ledger, newcomer), @point())
 }
 
 fn Auction.cost_of_all_hours(self, skill: Size) -> Fraction {

@@ -31,6 +31,14 @@ pub spec fn Fraction.is_difference(self, a: Fraction, b: Fraction) -> Bool {
   @is_ratio(a.above() * b.below() - b.above() * a.below(), a.below() * b.below())
 }
 
+pub spec fn Fraction.is_product(self, a: Fraction, b: Fraction) -> Bool {
+  @is_ratio(a.above() * b.above(), a.below() * b.below())
+}
+
+pub spec fn Fraction.is_quotient(self, a: Fraction, b: Fraction) -> Bool {
+  @is_ratio(a.above() * b.below(), a.below() * b.above())
+}
+
 pub proof fn equal_values_are_equal(a: Fraction, b: Fraction) {
   claim (a == b) == a.is_ratio(b.above(), b.below())
 
@@ -104,14 +112,14 @@ pub fn Fraction.sub(self, other: Fraction) -> Fraction {
 }
 
 pub fn Fraction.mul(self, other: Fraction) -> Fraction {
-  claim result.is_ratio(@above() * other.above(), @below() * other.below())
+  claim result.is_product(self, other)
 
   Fraction(@numerator.mul(other.numerator), @denominator.mul(other.denominator))
 }
 
 pub fn Fraction.div(self, other: Fraction) -> Fraction {
   require not other.is_zero()
-  claim result.is_ratio(@above() * other.below(), @below() * other.above())
+  claim result.is_quotient(self, other)
 
   Fraction(@numerator.mul(other.denominator), @denominator.mul(other.numerator))
 }

@@ -1,6 +1,30 @@
 // A newcomer's first links.
 part of auction
 
+// Gives the newcomer its first links, and returns the points that it has left. Skills that nobody
+// wanted before are free, so it starts with those, at prices in proportion to its ratings.
+fn Auction.open_bidding(edit self, newcomer: Size) -> Fraction {
+  proved require @is_cleared_for(newcomer) and newcomer < @market.charities.size
+  claim @is_bidding(newcomer, result)
+
+  spec was = self
+  (free, usefulness) = @free_skills(newcomer)
+  best = @best_buy(newcomer)
+  budget = @market.charities[newcomer].budget
+  if usefulness.is_zero() {
+    buy = best else panic("every charity wants some skill")
+    @links.add(newcomer, buy.skill, Fraction.zero())
+    proof was.first_link_opens(@links, newcomer, usefulness, buy)
+    return budget
+  }
+
+  rate = @opening_rate(newcomer, usefulness, best)
+  @take_free_skills(newcomer, free, rate)
+  spent = rate.mul(usefulness)
+  proof @follows_opening(was, newcomer, usefulness, rate, spent)
+  budget.sub(spent)
+}
+
 fn Auction.rating(self, charity: Size, skill: Size) -> Fraction {
   claim result.is_ratio(rating(@market, charity, skill), 1)
 
@@ -15,11 +39,15 @@ fn Auction.is_free(self, newcomer: Size, skill: Size) -> Bool {
   @prices[skill].is_zero() and not @market.charities[newcomer].ratings[skill].is_zero()
 }
 
+spec fn Auction.is_free_usefulness(self, newcomer: Int, usefulness: Fraction) -> Bool {
+  usefulness.is_ratio(free_usefulness(@market, @ledger, newcomer, @prices.size), unit(@market))
+}
+
 // Returns the free skills, and the usefulness of all their hours.
 fn Auction.free_skills(self, newcomer: Size) -> (List<Bool>, Fraction) {
   proved require @is_sound() and newcomer < @market.charities.size
   claim marks_free_skills(@market, @ledger, newcomer, result.0) and result.0.size == @prices.size
-  claim result.1.is_ratio(free_usefulness(@market, @ledger, newcomer, @prices.size), unit(@market))
+  claim @is_free_usefulness(newcomer, result.1)
 
   var marks = List<Bool>(), total = Fraction.zero()
   for at, skill in @market.skills {
@@ -117,7 +145,7 @@ fn Auction.take_free_skills(edit self, newcomer: Size, free: [Bool], rate: Fract
     invariant every c in 0..@links.charities() {
       every s in 0..@links.skills() {
         if c == newcomer and s < skill and free[s] {
-          holds(@links, c, s, now.paid(c, s), now.scale * unit(@market))
+          holds(@links, c, s, now.paid(c, s), books.point(@market, now))
         } else {
           @links.amount(c, s) == (old @links).amount(c, s)
         }
@@ -159,7 +187,7 @@ fn Auction.take_free_skills(edit self, newcomer: Size, free: [Bool], rate: Fract
 
   prove every c in 0..@links.charities() {
     every s in 0..@links.skills() {
-      holds(@links, c, s, now.paid(c, s), now.scale * unit(@market))
+      holds(@links, c, s, now.paid(c, s), books.point(@market, now))
     }
   } by {
     finer_units(old @links, c, s, @ledger.paid(c, s), @ledger.scale, unit(@market), rate.below())
@@ -168,26 +196,22 @@ fn Auction.take_free_skills(edit self, newcomer: Size, free: [Bool], rate: Fract
   @ledger = proof_only(now)
 }
 
-// Gives the newcomer its first links, and returns the points that it has left. Skills that nobody
-// wanted before are free, so it starts with those, at prices in proportion to its ratings.
-fn Auction.open_bidding(edit self, newcomer: Size) -> Fraction {
-  proved require @is_cleared_for(newcomer) and newcomer < @market.charities.size
-  claim @is_bidding(newcomer, result)
+// At this rate, the free skills are among the newcomer's best values, and within its budget.
+spec fn Auction.is_opening_rate(self, newcomer: Int, rate: Fraction) -> Bool {
+  is_fair_rate(@market, @ledger, newcomer, rate.above(), rate.below())
+    and rate.above() * free_usefulness(@market, @ledger, newcomer, @prices.size)
+      <= books.budget(@market, newcomer) * rate.below()
+}
 
-  spec was = self
-  spec units = free_usefulness(@market, @ledger, newcomer, @prices.size)
-  (free, usefulness) = @free_skills(newcomer)
-  best = @best_buy(newcomer)
-  budget = @market.charities[newcomer].budget
-  proof usefulness.has_sign_of(units, unit(@market))
-  if usefulness.is_zero() {
-    buy = best else panic("every charity wants some skill")
-    @links.add(newcomer, buy.skill, Fraction.zero())
-    proof bidding.first_link_keeps_books(@market, was.links, @links, @ledger, newcomer, buy.skill)
-    return budget
-  }
+// Returns the points for each unit of usefulness at which the free skills take the whole budget, or
+// else the lower rate at which they tie with the best buy.
+fn Auction.opening_rate(self, newcomer: Size, usefulness: Fraction, best: Buy?) -> Fraction {
+  proved require @is_sound() and newcomer < @market.charities.size
+  proved require @is_free_usefulness(newcomer, usefulness) and usefulness.above() > 0
+  proved require is_best_buy(@market, @ledger, newcomer, @prices.size, best)
+  claim @is_opening_rate(newcomer, result)
 
-  affordable = budget.div(usefulness)
+  affordable = @market.charities[newcomer].budget.div(usefulness)
   rate = if best is some(buy) {
     fraction.least(affordable, buy.points_per_use)
   } else {
@@ -195,31 +219,6 @@ fn Auction.open_bidding(edit self, newcomer: Size) -> Fraction {
   }
 
   proof @rate_is_fair(newcomer, best, affordable, rate)
-  @take_free_skills(newcomer, free, rate)
-  proof bidding.opening_keeps_books(
-    @market,
-    was.links,
-    was.ledger,
-    @links,
-    newcomer,
-    rate.above(),
-    rate.below(),
-  )
-  spent = rate.mul(usefulness)
-  spec (whole, over) = (books.budget(@market, newcomer), rate.below() * unit(@market))
-  proof {
-    affordable.divides(budget, whole, unit(@market), usefulness, units, unit(@market))
-    fraction.compares(affordable, whole, units, rate, rate.above(), rate.below())
-    fraction.compares(budget, whole * rate.below(), over, spent, rate.above() * units, over)
-  }
-
-  left = budget.sub(spent)
-  proof left.subtracts(budget, whole * rate.below(), spent, rate.above() * units, over)
-  proof left.restate(
-    whole * rate.below() - rate.above() * units,
-    over,
-    books.unspent(@market, @ledger, newcomer),
-    @ledger.scale * unit(@market),
-  )
-  left
+  proof @rate_is_affordable(newcomer, usefulness, affordable, rate)
+  rate
 }

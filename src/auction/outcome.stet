@@ -21,7 +21,7 @@ fn Auction.purchase(self, charity: Size, skill: Size) -> Purchase {
   spec (paid, each, scale) = (@ledger.paid(charity, skill), @ledger.price(skill), @ledger.scale)
   prove is_fair(@market, @links, @ledger, charity, skill)
   bought = points.div(price)
-  proof bought.divides(points, paid, scale * unit(@market), price, each, scale)
+  proof bought.divides(points, paid, @point(), price, each, scale)
   Purchase { charity, skill, hours: bought }
 }
 

@@ -1,9 +1,6 @@
 // Raises a group's prices, and reroutes its spending.
 part of auction
 
-// The denominator of the ledger's points.
-spec fn Auction.point(self) -> Int { @ledger.scale * unit(@market) }
-
 spec fn Auction.can_rise(self, newcomer: Int, group: [Branch]) -> Bool {
   @matches_ledger() and is_ready(@market, @links, @ledger, newcomer, group)
 }
@@ -453,12 +450,12 @@ fn Auction.raise_by(
   spec now = was.raised(group, above, below)
   prove every c in 0..before.charities() {
     every s in 0..before.skills() {
-      holds(@links, c, s, now.paid(c, s), now.scale * unit(@market))
+      holds(@links, c, s, now.paid(c, s), books.point(@market, now))
         and is_cut_if_emptied(before, was, @links, group, above, below, c, s)
     }
   } by {
     bidding.moves_on_link(@market, before, was, newcomer, group, c, s)
-    prove now.scale * unit(@market) == point * below
+    prove books.point(@market, now) == point * below
     if rerouted.has((Size(c), Size(s))) {
       prove is_drawn_on(@links, was, point, group, rise, c, s)
         and now.paid(c, s) == margin(was, group, rise, c, s)

@@ -66,6 +66,102 @@ proof fn Auction.rate_is_fair(
   }
 }
 
+proof fn Auction.rate_is_affordable(
+  self,
+  newcomer: Int,
+  usefulness: Fraction,
+  affordable: Fraction,
+  rate: Fraction,
+) {
+  spec whole = books.budget(@market, newcomer)
+  spec units = free_usefulness(@market, @ledger, newcomer, @prices.size)
+
+  require 0 <= newcomer < @market.charities.size, @is_free_usefulness(newcomer, usefulness)
+  require affordable.is_quotient(@market.charities[newcomer].budget, usefulness)
+  require not affordable.is_less(rate)
+
+  claim rate.above() * units <= whole * rate.below()
+
+  budget = @market.charities[newcomer].budget
+  affordable.divides(budget, whole, unit(@market), usefulness, units, unit(@market))
+  affordable.restate(whole * unit(@market), unit(@market) * units, whole, units)
+  fraction.compares(affordable, whole, units, rate, rate.above(), rate.below())
+}
+
+// If no skill that it wants is free, the newcomer starts with an empty link to its best buy.
+proof fn Auction.first_link_opens(
+  self,
+  after: Links,
+  newcomer: Int,
+  usefulness: Fraction,
+  buy: Buy,
+) {
+  require @is_cleared_for(newcomer), 0 <= newcomer < @market.charities.size
+  require @is_free_usefulness(newcomer, usefulness), usefulness.above() == 0
+  require is_best_buy(@market, @ledger, newcomer, @prices.size, buy)
+  require after.differs_only_at(@links, newcomer, buy.skill), after.has(newcomer, buy.skill)
+  claim is_bidding(@market, after, @ledger, newcomer) and @ledger.paid(newcomer, buy.skill) == 0
+  claim @market.charities[newcomer].budget.is_ratio(
+    books.unspent(@market, @ledger, newcomer),
+    @point(),
+  )
+
+  usefulness.has_sign_of(free_usefulness(@market, @ledger, newcomer, @prices.size), unit(@market))
+  bidding.first_link_keeps_books(@market, @links, after, @ledger, newcomer, buy.skill)
+}
+
+// Once the newcomer has taken the free skills, the books balance but for the rest of its budget.
+proof fn Auction.follows_opening(
+  self,
+  was: Auction,
+  newcomer: Int,
+  usefulness: Fraction,
+  rate: Fraction,
+  spent: Fraction,
+) {
+  require was.is_cleared_for(newcomer), 0 <= newcomer < was.market.charities.size
+  require was.is_free_usefulness(newcomer, usefulness), usefulness.above() > 0
+  require was.is_opening_rate(newcomer, rate), spent.is_product(rate, usefulness)
+  require identical(@market, was.market), @matches_ledger()
+  require @ledger == opened(@market, was.ledger, newcomer, rate.above(), rate.below())
+  require takes_free_skills(@market, was.links, was.ledger, @links, newcomer, was.prices.size)
+  claim @is_bidding_after(newcomer, @market.charities[newcomer].budget, spent)
+
+  (above, below) = (rate.above(), rate.below())
+  units = free_usefulness(@market, was.ledger, newcomer, was.prices.size)
+  (budget, whole) = (@market.charities[newcomer].budget, books.budget(@market, newcomer))
+  usefulness.has_sign_of(units, unit(@market))
+  bidding.opening_keeps_books(@market, was.links, was.ledger, @links, newcomer, above, below)
+  spent.multiplies(rate, above, below, usefulness, units, unit(@market))
+  (had, paid) = (whole * below * was.ledger.scale, above * units * was.ledger.scale)
+  prove @point() == was.ledger.scale * below * unit(@market)
+  budget.restate(whole, unit(@market), had, @point())
+  spent.restate(above * units, below * unit(@market), paid, @point())
+  mul_monotonic(above * units, whole * below, was.ledger.scale)
+  @pays(newcomer, budget, had, spent, paid)
+}
+
+// The newcomer can pay `spent` out of `funds`, and the books balance but for what it then has left.
+spec fn Auction.is_bidding_after(self, newcomer: Int, funds: Fraction, spent: Fraction) -> Bool {
+  not funds.is_less(spent) and every rest: Fraction {
+    if rest.is_difference(funds, spent) { @is_bidding(newcomer, rest) }
+  }
+}
+
+proof fn Auction.pays(self, newcomer: Int, funds: Fraction, had: Int, spent: Fraction, paid: Int) {
+  require @matches_ledger(), is_bidding(@market, @links, @ledger, newcomer)
+  require funds.is_ratio(had, @point()), spent.is_ratio(paid, @point())
+  require books.unspent(@market, @ledger, newcomer) == had - paid, paid <= had
+  claim @is_bidding_after(newcomer, funds, spent)
+
+  fraction.compares(funds, had, @point(), spent, paid, @point())
+  prove every rest: Fraction {
+    if rest.is_difference(funds, spent) { rest.is_ratio(had - paid, @point()) }
+  } by {
+    rest.subtracts(funds, had, spent, paid, @point())
+  }
+}
+
 proof fn Auction.keenest_turns_first(
   self,
   buyers: [Size],

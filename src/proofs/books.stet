@@ -33,6 +33,9 @@ pub spec fn unit(market: Market) -> Int {
   fraction.product_of_denominators(amounts(market))
 }
 
+// The denominator of the ledger's points.
+pub spec fn point(market: Market, ledger: Ledger) -> Int { ledger.scale * unit(market) }
+
 spec fn in_units(market: Market, at: Int) -> Int {
   opaque
 
@@ -284,7 +287,7 @@ proof fn budget_is_spent(
 
   d = outcome.denominator.value()
   prove every s in 0..links.skills() {
-    (ledger.scale * unit(market)) * (received(outcome, charity, s) * price(outcome, s))
+    point(market, ledger) * (received(outcome, charity, s) * price(outcome, s))
       == (d * d) * ledger.paid(charity, s)
   } by {
     prove has_hours(market, links, ledger, charity, s, received(outcome, charity, s), d)
@@ -292,7 +295,7 @@ proof fn budget_is_spent(
 
   lemmas.sums_in_proportion(
     range_list(0, links.skills()),
-    ledger.scale * unit(market),
+    point(market, ledger),
     s => received(outcome, charity, s) * price(outcome, s),
     d * d,
     s => ledger.paid(charity, s),

@@ -26,18 +26,14 @@ pub proof fn Fraction.subtracts(self, a: Fraction, x: Int, b: Fraction, y: Int, 
 }
 
 pub proof fn Fraction.multiplies(self, a: Fraction, x: Int, u: Int, b: Fraction, y: Int, v: Int) {
-  require @is_ratio(a.above() * b.above(), a.below() * b.below()),
-    a.is_ratio(x, u),
-    b.is_ratio(y, v)
+  require @is_product(a, b), a.is_ratio(x, u), b.is_ratio(y, v)
   claim @is_ratio(x * y, u * v)
 
   @restate(a.above() * b.above(), a.below() * b.below(), x * y, u * v)
 }
 
 pub proof fn Fraction.divides(self, a: Fraction, x: Int, u: Int, b: Fraction, y: Int, v: Int) {
-  require @is_ratio(a.above() * b.below(), a.below() * b.above()),
-    a.is_ratio(x, u),
-    b.is_ratio(y, v)
+  require @is_quotient(a, b), a.is_ratio(x, u), b.is_ratio(y, v)
   claim @is_ratio(x * v, u * y)
 
   @restate(a.above() * b.below(), a.below() * b.above(), x * v, u * y)
