@@ -33,7 +33,12 @@ import ./proofs/ledger {
 }
 import ./proofs/progress
 
-part auction/opening, auction/alternatives, auction/rising, auction/outcome, proofs/auction
+part auction/opening
+part auction/alternatives
+part auction/rising
+part auction/outcome
+part proofs/auction
+part proofs/rising
 
 type Auction {
   market: read Market,

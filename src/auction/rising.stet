@@ -1,6 +1,36 @@
 // Raises a group's prices, and reroutes its spending.
 part of auction
 
+// Raises the group's prices by as much as it can, up to the nearest alternative, and returns the
+// points that the newcomer has left.
+fn Auction.raise(
+  edit self,
+  newcomer: Size,
+  group: [Branch],
+  unspent: Fraction,
+  nearest: Alternative?,
+) -> Fraction {
+  proved require @can_rise(newcomer, group)
+    and @is_bidding(newcomer, unspent)
+    and @is_nearest(group, nearest, group.size)
+  proved require if nearest is some(found) { found.times.value() > found.over.value() }
+  claim @is_bidding(newcomer, result)
+  claim result.above() == 0 or @is_ahead_of(old self, newcomer)
+
+  spec was = self
+  costs = @branch_costs(newcomer, group)
+  total = @total_cost(group, costs)
+  rerouted = @rerouted(newcomer, group, costs)
+  most = @highest_rise(newcomer, group, unspent, total, nearest)
+  rise = @affordable_rise(newcomer, group, rerouted, most)
+  proof @lower_rise_is_safe(newcomer, group, nearest, most, rise)
+  @raise_by(newcomer, group, costs, rerouted, rise)
+  spent = total.mul(rise)
+  proof @follows_rise(was, newcomer, group, unspent, total, rise, spent)
+  proof @rise_gets_ahead(was, newcomer, group, nearest, rerouted, most, rise)
+  unspent.sub(spent)
+}
+
 spec fn Auction.can_rise(self, newcomer: Int, group: [Branch]) -> Bool {
   @matches_ledger() and is_ready(@market, @links, @ledger, newcomer, group)
 }
@@ -135,10 +165,81 @@ fn Auction.rerouted(self, newcomer: Size, group: [Branch], costs: [Fraction]) ->
   rerouted
 }
 
+// How many more points the newcomer has than a rise by this share costs, times a denominator.
+spec fn Auction.points_to_spare(self, newcomer: Int, group: [Branch], rise: Fraction) -> Int {
+  rise.below() * books.unspent(@market, @ledger, newcomer)
+    - rise.above() * new_points(@ledger, group, group.size)
+}
+
+// How far a rise by this share stops short of the alternative, times a denominator.
+spec fn Alternative.gap(self, rise: Fraction) -> Int {
+  @times.value() * rise.below() - (rise.below() + rise.above()) * @over.value()
+}
+
+// The rise spends all the newcomer's points or reaches the alternative, and goes past neither.
+spec fn Auction.is_highest_rise(
+  self,
+  newcomer: Int,
+  group: [Branch],
+  nearest: Alternative?,
+  rise: Fraction,
+) -> Bool {
+  spare = @points_to_spare(newcomer, group, rise)
+  rise.above() > 0
+    and if nearest is some(found) { min(spare, found.gap(rise)) == 0 } else { spare == 0 }
+}
+
+// Returns the share by which the prices could rise if no link ran out of points.
+fn Auction.highest_rise(
+  self,
+  newcomer: Size,
+  group: [Branch],
+  unspent: Fraction,
+  total: Fraction,
+  nearest: Alternative?,
+) -> Fraction {
+  proved require @can_rise(newcomer, group) and @is_bidding(newcomer, unspent)
+  proved require total.is_ratio(new_points(@ledger, group, group.size), @point())
+  proved require if nearest is some(found) { found.times.value() > found.over.value() > 0 }
+  claim @is_highest_rise(newcomer, group, nearest, result)
+
+  proof bidding.group_costs_something(@market, @links, @ledger, newcomer, group)
+  all_in = unspent.div(total)
+  proof @spends_all(newcomer, group, unspent, total, all_in)
+  found = nearest else return all_in
+  to_tie = found.rise()
+  rise = fraction.least(all_in, to_tie)
+  proof @lesser_is_highest(newcomer, group, found, all_in, to_tie, rise)
+  rise
+}
+
 // How much more the link holds than a rise by this share would take from it, times a denominator.
 spec fn margin(ledger: Ledger, group: [Branch], rise: Fraction, charity: Int, skill: Int) -> Int {
   rise.below() * ledger.paid(charity, skill)
     - rise.above() * loss(ledger, group, group.size, charity, skill)
+}
+
+// Returns the share at which a link that pays for branches of this cost would run out of points.
+fn Auction.emptying_rise(
+  self,
+  newcomer: Size,
+  group: [Branch],
+  charity: Size,
+  skill: Size,
+  cost: Fraction,
+) -> Fraction {
+  spec lost = loss(@ledger, group, group.size, charity, skill)
+  proved require @can_rise(newcomer, group) and @links.has(charity, skill)
+  proved require lost > 0 and cost.is_ratio(lost, @point())
+  claim result.above() > 0 and margin(@ledger, group, result, charity, skill) == 0
+  claim every rise: Fraction {
+    result.is_less(rise) or margin(@ledger, group, rise, charity, skill) >= 0
+  }
+
+  points = @links.points(charity, skill)
+  emptying = points.div(cost)
+  proof @empties_link(newcomer, group, charity, skill, points, cost, emptying)
+  emptying
 }
 
 // Returns `most`, or else the smaller share at which some link would run out of points.
@@ -166,44 +267,9 @@ fn Auction.affordable_rise(
     invariant rise == most
       or any link, _ in rerouted { margin(@ledger, group, rise, link.0, link.1) == 0 }
 
-    spec (paid, lost) =
-      (@ledger.paid(charity, skill), loss(@ledger, group, group.size, charity, skill))
-    points = @links.points(charity, skill)
-    proof cost.has_sign_of(lost, @point())
-    emptying = points.div(cost)
-    proof {
-      bidding.moves_on_link(@market, @links, @ledger, newcomer, group, charity, skill)
-      emptying.divides(points, paid, @point(), cost, lost, @point())
-      emptying.restate(paid * @point(), @point() * lost, paid, lost)
-      emptying.has_sign_of(paid, lost)
-      fraction.compares(emptying, paid, lost, rise, rise.above(), rise.below())
-    }
-
+    emptying = @emptying_rise(newcomer, group, charity, skill, cost)
     if not emptying.is_below(rise) { continue }
-    proof lemmas.ratios_are_ordered(
-      most.above(),
-      most.below(),
-      rise.above(),
-      rise.below(),
-      emptying.above(),
-      emptying.below(),
-    )
-    prove every link, _ in rerouted {
-      if margin(@ledger, group, rise, link.0, link.1) >= 0 {
-        margin(@ledger, group, emptying, link.0, link.1) >= 0
-      }
-    } by {
-      lemmas.ratios_are_ordered(
-        @ledger.paid(link.0, link.1),
-        loss(@ledger, group, group.size, link.0, link.1),
-        rise.above(),
-        rise.below(),
-        emptying.above(),
-        emptying.below(),
-      )
-    }
-
-    prove margin(@ledger, group, emptying, charity, skill) == 0
+    proof lower_rise_keeps_margins(@ledger, group, rerouted, most, rise, emptying)
     rise = emptying
   }
 
@@ -466,102 +532,4 @@ fn Auction.raise_by(
   }
 
   @ledger = proof_only(now)
-}
-
-// Raises the group's prices by as much as it can, up to the nearest alternative, and returns the
-// points that the newcomer has left.
-fn Auction.raise(
-  edit self,
-  newcomer: Size,
-  group: [Branch],
-  unspent: Fraction,
-  nearest: Alternative?,
-) -> Fraction {
-  proved require @can_rise(newcomer, group)
-    and @is_bidding(newcomer, unspent)
-    and @is_nearest(group, nearest, group.size)
-  proved require if nearest is some(found) { found.times.value() > found.over.value() }
-  claim @is_bidding(newcomer, result)
-  claim result.above() == 0 or @is_ahead_of(old self, newcomer)
-
-  spec was = self
-  spec (left, needed) =
-    (books.unspent(@market, @ledger, newcomer), new_points(@ledger, group, group.size))
-  costs = @branch_costs(newcomer, group)
-  total = @total_cost(group, costs)
-  rerouted = @rerouted(newcomer, group, costs)
-  proof bidding.group_costs_something(@market, @links, @ledger, newcomer, group)
-  proof total.has_sign_of(needed, @point())
-  all_in = unspent.div(total)
-  proof {
-    all_in.divides(unspent, left, @point(), total, needed, @point())
-    all_in.restate(left * @point(), @point() * needed, left, needed)
-    all_in.has_sign_of(left, needed)
-  }
-
-  limit = nearest.map(found => found.rise())
-  most = if limit is some(share) { fraction.least(all_in, share) } else { copy all_in }
-  rise = @affordable_rise(newcomer, group, rerouted, most)
-  spec (above, below) = (rise.above(), rise.below())
-  proof {
-    lemmas.ratios_are_ordered(
-      all_in.above(),
-      all_in.below(),
-      most.above(),
-      most.below(),
-      above,
-      below,
-    )
-    fraction.compares(all_in, left, needed, rise, above, below)
-    if nearest is some(found) and limit is some(share) {
-      lemmas.ratios_are_ordered(
-        share.above(),
-        share.below(),
-        most.above(),
-        most.below(),
-        above,
-        below,
-      )
-      fraction.compares(
-        share,
-        found.times.value() - found.over.value(),
-        found.over.value(),
-        rise,
-        above,
-        below,
-      )
-    }
-
-    @rise_is_safe(group, nearest, above, below)
-  }
-
-  @raise_by(newcomer, group, costs, rerouted, rise)
-  proof bidding.rise_keeps_books(
-    @market, was.links, was.ledger, @links, @ledger, newcomer, group, above, below,
-  )
-  proof bidding.rise_makes_progress(
-    @market, was.links, was.ledger, @links, @ledger, newcomer, group, above, below,
-  )
-  spent = total.mul(rise)
-  proof {
-    prove @point() == was.point() * below
-    spent.multiplies(total, needed, was.point(), rise, above, below)
-    fraction.compares(unspent, below * left, @point(), spent, needed * above, @point())
-  }
-
-  rest = unspent.sub(spent)
-  proof {
-    rest.subtracts(unspent, below * left, spent, needed * above, @point())
-    if rise != most {
-      prove every link, _ in rerouted {
-        margin(was.ledger, group, rise, link.0, link.1) != 0 or not is_within(was.links, @links)
-      } by {
-        prove is_cut_if_emptied(was.links, was.ledger, @links, group, above, below, link.0, link.1)
-      }
-    } else if rise != all_in and nearest is some(found) and is_within(was.links, @links) {
-      was.limit_is_a_tie(self, newcomer, group, found, above, below)
-    }
-  }
-
-  rest
 }

@@ -83,8 +83,7 @@ proof fn Auction.rate_is_affordable(
   claim rate.above() * units <= whole * rate.below()
 
   budget = @market.charities[newcomer].budget
-  affordable.divides(budget, whole, unit(@market), usefulness, units, unit(@market))
-  affordable.restate(whole * unit(@market), unit(@market) * units, whole, units)
+  affordable.divides_alike(budget, whole, usefulness, units, unit(@market))
   fraction.compares(affordable, whole, units, rate, rate.above(), rate.below())
 }
 
@@ -236,68 +235,4 @@ proof fn Auction.nearer_limit_holds(
   require far.over.value() > 0, times * far.over.value() <= far.times.value() * over
 
   claim @stays_until(near, bought, other)
-}
-
-// A rise by the share `above / below` that doesn't pass the nearest alternative is safe.
-proof fn Auction.rise_is_safe(
-  self,
-  group: [Branch],
-  nearest: Alternative?,
-  above: Int,
-  below: Int,
-) {
-  require @is_sound(), @is_nearest(group, nearest, group.size), below > 0
-  require if nearest is some(found) {
-    (below + above) * found.over.value() <= found.times.value() * below
-  }
-
-  claim stay_best(@market, @links, @ledger, group, below + above, below)
-
-  prove every c in 0..@links.charities() {
-    every s in 0..@links.skills() {
-      every t in 0..@links.skills() {
-        if @links.has(c, s) and contains(group, s) and not contains(group, t) {
-          stays_as_good(@market, @ledger, c, s, t, below + above, below)
-        }
-      }
-    }
-  }
-}
-
-proof fn Auction.limit_is_a_tie(
-  self,
-  after: Auction,
-  newcomer: Int,
-  group: [Branch],
-  found: Alternative,
-  above: Int,
-  below: Int,
-) {
-  spec (times, over) = (found.times.value(), found.over.value())
-
-  require @can_rise(newcomer, group),
-    @is_nearest(group, found, group.size),
-    is_raised(@ledger, after.ledger, group, above, below)
-  require is_within(@links, after.links), is_within(after.links, @links)
-  require above > 0, below > 0, (below + above) * over == times * below
-
-  claim not has_tie(@market, @links, @ledger, newcomer)
-    and has_tie(@market, after.links, after.ledger, newcomer)
-  claim unreached(after.links, newcomer) == unreached(@links, newcomer)
-
-  @rise_is_safe(group, found, above, below)
-  bidding.room_to_rise_means_no_tie(@market, @links, @ledger, newcomer, group, below + above, below)
-  (charity, bought) = (found.charity, found.bought)
-  lemmas.ratios_are_equal(
-    rating(@market, charity, bought) * @ledger.price(found.skill),
-    rating(@market, charity, found.skill) * @ledger.price(bought),
-    times,
-    over,
-    below + above,
-    below,
-  )
-  bidding.full_rise_makes_a_tie(
-    @market, @links, @ledger, after.links, after.ledger, newcomer, group, above, below, charity,
-    bought, found.skill,
-  )
 }

@@ -39,6 +39,15 @@ pub proof fn Fraction.divides(self, a: Fraction, x: Int, u: Int, b: Fraction, y:
   @restate(a.above() * b.below(), a.below() * b.above(), x * v, u * y)
 }
 
+// Both are over the same denominator, which cancels out.
+pub proof fn Fraction.divides_alike(self, a: Fraction, x: Int, b: Fraction, y: Int, u: Int) {
+  require @is_quotient(a, b), a.is_ratio(x, u), b.is_ratio(y, u)
+  claim @is_ratio(x, y)
+
+  @divides(a, x, u, b, y, u)
+  @restate(x * u, u * y, x, y)
+}
+
 pub proof fn compares(a: Fraction, x: Int, u: Int, b: Fraction, y: Int, v: Int) {
   require a.is_ratio(x, u), b.is_ratio(y, v)
   claim a.is_less(b) == (x * v < y * u)
