@@ -486,50 +486,13 @@ fn Auction.raise_by(
   claim @matches_ledger()
     and is_rise(@market, old @links, old @ledger, @links, @ledger, group, above, below)
 
-  spec (was, before, point) = (@ledger, @links, @point())
-  prove every c in 0..before.charities() {
-    every s in 0..before.skills() {
-      holds(before, c, s, topped_up(was, group, 0, rise, c, s), point * below)
-    }
-  } by {
-    finer_units(before, c, s, was.paid(c, s), was.scale, unit(@market), below)
-  }
-
+  spec was = self
+  proof @starts_topped_up(group, rise)
   @raise_prices(newcomer, group, rise)
   @pay_for_branches(group, costs, rise)
   spec paid = @links
-  prove every link, _ in rerouted {
-    paid.has(link.0, link.1)
-      and holds(paid, link.0, link.1, below * was.paid(link.0, link.1), point * below)
-  } by {
-    bidding.moves_on_link(@market, before, was, newcomer, group, link.0, link.1)
-    prove holds(
-      paid,
-      link.0,
-      link.1,
-      topped_up(was, group, group.size, rise, link.0, link.1),
-      point * below,
-    )
-  }
-
+  proof was.sources_are_untouched(newcomer, group, rerouted, rise, paid)
   @draw_on_sources(proof_only(group), rerouted, rise)
-  spec now = was.raised(group, above, below)
-  prove every c in 0..before.charities() {
-    every s in 0..before.skills() {
-      holds(@links, c, s, now.paid(c, s), books.point(@market, now))
-        and is_cut_if_emptied(before, was, @links, group, above, below, c, s)
-    }
-  } by {
-    bidding.moves_on_link(@market, before, was, newcomer, group, c, s)
-    prove books.point(@market, now) == point * below
-    if rerouted.has((Size(c), Size(s))) {
-      prove is_drawn_on(@links, was, point, group, rise, c, s)
-        and now.paid(c, s) == margin(was, group, rise, c, s)
-    } else {
-      prove holds(paid, c, s, topped_up(was, group, group.size, rise, c, s), point * below)
-        and now.paid(c, s) == topped_up(was, group, group.size, rise, c, s)
-    }
-  }
-
-  @ledger = proof_only(now)
+  proof was.links_follow_rise(newcomer, group, rerouted, rise, paid, @links)
+  @ledger = proof_only(was.ledger.raised(group, above, below))
 }

@@ -160,6 +160,89 @@ proof fn Auction.lower_rise_is_safe(
   @rise_is_safe(group, nearest, above, below)
 }
 
+proof fn Auction.starts_topped_up(self, group: [Branch], rise: Fraction) {
+  require @matches_ledger()
+  claim are_topped_up(@links, @ledger, @point(), group, 0, rise, @links)
+
+  prove every c in 0..@links.charities() {
+    every s in 0..@links.skills() {
+      holds(@links, c, s, topped_up(@ledger, group, 0, rise, c, s), @point() * rise.below())
+    }
+  } by {
+    finer_units(@links, c, s, @ledger.paid(c, s), @ledger.scale, unit(@market), rise.below())
+  }
+}
+
+// Paying for the branches adds nothing to a link that they'll be paid for out of.
+proof fn Auction.sources_are_untouched(
+  self,
+  newcomer: Int,
+  group: [Branch],
+  rerouted: Rerouted,
+  rise: Fraction,
+  paid: Links,
+) {
+  spec (below, finer) = (rise.below(), @point() * rise.below())
+
+  require @can_rise(newcomer, group)
+  require is_rerouted(@links, @ledger, @point(), group, group.size, rerouted)
+  require are_topped_up(@links, @ledger, @point(), group, group.size, rise, paid)
+
+  claim every link, _ in rerouted {
+    paid.has(link.0, link.1)
+      and holds(paid, link.0, link.1, below * @ledger.paid(link.0, link.1), finer)
+  } by {
+    (c, s) = link
+    bidding.moves_on_link(@market, @links, @ledger, newcomer, group, c, s)
+    prove holds(paid, c, s, topped_up(@ledger, group, group.size, rise, c, s), finer)
+  }
+}
+
+// Once they've been topped up and drawn on, the links hold just what the raised ledger says.
+proof fn Auction.links_follow_rise(
+  self,
+  newcomer: Int,
+  group: [Branch],
+  rerouted: Rerouted,
+  rise: Fraction,
+  paid: Links,
+  after: Links,
+) {
+  spec (above, below) = (rise.above(), rise.below())
+  spec now = @ledger.raised(group, above, below)
+
+  require @can_rise(newcomer, group), above > 0
+  require is_rerouted(@links, @ledger, @point(), group, group.size, rerouted)
+  require every link, _ in rerouted { margin(@ledger, group, rise, link.0, link.1) >= 0 }
+  require are_topped_up(@links, @ledger, @point(), group, group.size, rise, paid)
+  require every c in 0..@links.charities() {
+    every s in 0..@links.skills() {
+      if rerouted.has((Size(c), Size(s))) {
+        is_drawn_on(after, @ledger, @point(), group, rise, c, s)
+      } else {
+        after.amount(c, s) == paid.amount(c, s)
+      }
+    }
+  }
+
+  claim every c in 0..@links.charities() {
+    every s in 0..@links.skills() {
+      holds(after, c, s, now.paid(c, s), books.point(@market, now))
+        and is_cut_if_emptied(@links, @ledger, after, group, above, below, c, s)
+    }
+  } by {
+    bidding.moves_on_link(@market, @links, @ledger, newcomer, group, c, s)
+    prove books.point(@market, now) == @point() * below
+    if rerouted.has((Size(c), Size(s))) {
+      prove is_drawn_on(after, @ledger, @point(), group, rise, c, s)
+        and now.paid(c, s) == margin(@ledger, group, rise, c, s)
+    } else {
+      held = topped_up(@ledger, group, group.size, rise, c, s)
+      prove holds(paid, c, s, held, @point() * below) and now.paid(c, s) == held
+    }
+  }
+}
+
 spec fn Auction.has_risen(self, was: Auction, group: [Branch], rise: Fraction) -> Bool {
   identical(@market, was.market)
     and @matches_ledger()
