@@ -1,4 +1,16 @@
 // Rounds an outcome's shares to whole slots.
+//
+// Each share keeps its whole slots, and rounding.stet chooses which of the leftover parts go up.
+// Its table has a row for each charity and a column for each skill, and it keeps the total of each.
+//
+// A charity's leftovers needn't add up to whole slots, so its row gets one more part, the *spare*,
+// which makes them do so. The spare is rounded up just when the charity's total is rounded down.
+// For example, leftovers of 0.1 and 0.2 get a spare of 0.7, and exactly one of the three goes up.
+//
+// A charity that books nothing is *left out*. That happens just when it's *small*, with shares of
+// less than one slot in all, and its spare goes up. So all that --everyone does is to have the
+// small charities' rows *avoid* their spares, and the rounding then brings as many of those down as
+// it can.
 import big { Nat }
 import ./clearing { Outcome, given_out, is_wanted, item, price, received }
 import ./fraction { Fraction, Positive }
@@ -72,7 +84,7 @@ pub spec fn Bookings.keeps_rules(self, outcome: Outcome) -> Bool {
 }
 
 // How many charities book nothing.
-pub spec fn Bookings.left_out(self, outcome: Outcome) -> Int {
+pub spec fn Bookings.left_out_count(self, outcome: Outcome) -> Int {
   claim result >= 0
 
   range_list(0, outcome.hours.size)
@@ -83,7 +95,7 @@ pub spec fn Bookings.leaves_fewest_out(self, outcome: Outcome) -> Bool {
   opaque
   every other: Bookings {
     if other.slot == @slot and other.keeps_rules(outcome) {
-      @left_out(outcome) <= other.left_out(outcome)
+      @left_out_count(outcome) <= other.left_out_count(outcome)
     }
   }
 }
@@ -119,7 +131,7 @@ pub spec fn Bookings.is_preferred(self, outcome: Outcome, is_for_everyone: Bool)
       every skill in 0..outcome.prices.size {
         if other.slot == @slot
             and other.keeps_rules(outcome)
-            and (not is_for_everyone or other.left_out(outcome) <= @left_out(outcome))
+            and (not is_for_everyone or other.left_out_count(outcome) <= @left_out_count(outcome))
             and @agrees_before(other, outcome, charity, skill) {
           other.count(charity, skill) <= @count(charity, skill)
         }
@@ -170,7 +182,7 @@ pub fn Bookings.total_hours(self, charity: Size) -> Fraction {
 }
 
 // Returns the charities that book nothing, in the sheet's order.
-pub fn Bookings.with_nothing(self) -> List<Size> {
+pub fn Bookings.left_out(self) -> List<Size> {
   claim every at in 1..result.size { result[at - 1] < result[at] }
   claim every charity in result { charity < @slots.size }
   claim every charity, row in @slots { result.has(charity) == row.all(count => count.is_zero()) }
@@ -226,8 +238,7 @@ fn divide(number: Nat, whole: Positive) -> big.NatDivision {
   number.div_rem(whole) else panic("a whole isn't 0")
 }
 
-// Returns the leftover parts of a charity's shares. One more part, the *spare*, makes them add up
-// to whole slots. It's rounded up just when the charity's total is rounded down.
+// Returns the leftover parts of a charity's shares, and then its spare.
 fn leftovers_of(outcome: Outcome, slot: Amount, charity: Size, whole: Positive) -> List<Nat> {
   proved require charity < outcome.hours.size and whole.value() == one_slot(outcome, slot)
   claim result.size == outcome.prices.size + 1
@@ -261,7 +272,6 @@ fn is_small(outcome: Outcome, slot: Amount, charity: Size, whole: Positive) -> B
   rounding.total(outcome.hours[charity]).mul(slot.denominator).compare(whole) < 0
 }
 
-// A small charity books nothing if its spare is rounded up, so that's the cell to avoid.
 fn leftover_table(outcome: Outcome, slot: Amount, is_for_everyone: Bool) -> Table {
   claim is_table_of(outcome, slot, result) and avoids_small(outcome, slot, result, is_for_everyone)
 
@@ -273,11 +283,11 @@ fn leftover_table(outcome: Outcome, slot: Amount, is_for_everyone: Bool) -> Tabl
     parts.push(leftovers_of(outcome, slot, charity, whole))
   }
 
-  avoids_last = List.filled_by(
+  avoids_spare = List.filled_by(
     parts.size,
     charity => is_for_everyone and is_small(outcome, slot, charity, whole),
   )
-  Table { whole, columns: outcome.prices.size + 1, parts, avoids_last }
+  Table { whole, columns: outcome.prices.size + 1, parts, avoids_spare }
 }
 
 type Leftover { cell: Cell, part: Nat, is_spare: Bool }
@@ -313,7 +323,7 @@ fn in_order_of_choice(table: Table, cells: [Cell]) -> List<Cell> {
   var leftovers = cells.map(cell => Leftover {
     cell,
     part: table.parts[cell.row][cell.column],
-    is_spare: cell.column + 1 == table.columns,
+    is_spare: cell.column == table.spare_column(),
   })
 
   spec unsorted = leftovers
@@ -321,7 +331,7 @@ fn in_order_of_choice(table: Table, cells: [Cell]) -> List<Cell> {
   leftovers.sort_with((first, other) => first.comes_before(other))
   prove every each in leftovers {
     each.part.value() == table.part(each.cell.row, each.cell.column)
-      and each.is_spare == (each.cell.column + 1 == table.columns)
+      and each.is_spare == (each.cell.column == table.spare_column())
   }
 
   leftovers.map(each => each.cell)
@@ -399,8 +409,8 @@ pub proof fn Bookings.serve_everyone(self, outcome: Outcome, other: Bookings) {
   }
 
   prove every charity in 0..outcome.hours.size { other.of_charity(outcome, charity) >= 1 }
-  prove other.left_out(outcome) == 0
-  prove @left_out(outcome) <= 0
+  prove other.left_out_count(outcome) == 0
+  prove @left_out_count(outcome) <= 0
   prove every charity in 0..outcome.hours.size { @of_charity(outcome, charity) != 0 }
 }
 
@@ -408,7 +418,8 @@ pub proof fn Bookings.serve_everyone(self, outcome: Outcome, other: Bookings) {
 // if every charity already books something.
 pub proof fn changes_only_to_serve_more(outcome: Outcome, slot: Amount) {
   require has_whole_slots(outcome, slot)
-  claim book(outcome, slot, true).left_out(outcome) < book(outcome, slot, false).left_out(outcome)
+  claim book(outcome, slot, true).left_out_count(outcome)
+      < book(outcome, slot, false).left_out_count(outcome)
     or every charity in 0..outcome.hours.size {
       every skill in 0..outcome.prices.size {
         book(outcome, slot, true).count(charity, skill)
@@ -417,7 +428,7 @@ pub proof fn changes_only_to_serve_more(outcome: Outcome, slot: Amount) {
     }
 
   (plain, fair) = (book(outcome, slot, false), book(outcome, slot, true))
-  if plain.left_out(outcome) <= fair.left_out(outcome) {
+  if plain.left_out_count(outcome) <= fair.left_out_count(outcome) {
     prove every charity in 0..outcome.hours.size {
       every skill in 0..outcome.prices.size {
         fair.count(charity, skill) == plain.count(charity, skill)

@@ -80,7 +80,7 @@ fn keeps_rules(whole: Int, shares: [List<Int>], slots: [List<Int>]) -> Bool {
     }
 }
 
-fn left_out(slots: [List<Int>]) -> Int { slots.count(row => row.sum() == 0) }
+fn left_out_count(slots: [List<Int>]) -> Int { slots.count(row => row.sum() == 0) }
 
 // Tries each share that's left up and then down, and stops at the first choices that keep the rules
 // without leaving too many charities out. Returns whether there are any.
@@ -91,8 +91,8 @@ fn try_choices(
   edit slots: List<List<Int>>,
   left: [(Int, Int)],
 ) -> Bool {
-  (charity, skill) =
-    left.first() else return keeps_rules(whole, shares, slots) and left_out(slots) <= most_left_out
+  (charity, skill) = left.first()
+    else return keeps_rules(whole, shares, slots) and left_out_count(slots) <= most_left_out
   slots[charity][skill] += 1
   if try_choices(whole, shares, most_left_out, edit slots, left[1..]) { return true }
   slots[charity][skill] -= 1
@@ -139,9 +139,9 @@ test "for everyone, agrees with the model that leaves the fewest out" (seed: u64
 
   shares = completed(whole, drawn, skills)
   (plain, slots) = (booked(whole, shares), booked(whole, shares, is_for_everyone: true))
-  expect slots == model_bookings(whole, shares, most_left_out: left_out(slots))
-  expect model_bookings(whole, shares, most_left_out: left_out(slots) - 1) is none
-  expect left_out(slots) < left_out(plain) or slots == plain
+  expect slots == model_bookings(whole, shares, most_left_out: left_out_count(slots))
+  expect model_bookings(whole, shares, most_left_out: left_out_count(slots) - 1) is none
+  expect left_out_count(slots) < left_out_count(plain) or slots == plain
 }
 
 // A test measures CPU time in steps, so the limit doesn't depend on the machine. Each charity

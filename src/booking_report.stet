@@ -61,11 +61,10 @@ pub fn why_uneven(skill: Skill, slot: Amount) -> Text {
   "{skill.name} has {hours}, which isn't a whole number of slots of {length}"
 }
 
-// The names of the charities that book nothing.
 pub fn names_left_out(market: Market, bookings: Bookings) -> List<Name> {
   proved require bookings.slots.size == market.charities.size
 
-  bookings.with_nothing().map(at => market.charities[at].name)
+  bookings.left_out().map(at => market.charities[at].name)
 }
 
 // A spreadsheet would run this CSV cell as a formula. Quotes around it don't stop that.

@@ -66,7 +66,7 @@ fn Options.job(self) -> Job {
 }
 
 // What to print, and the names of the charities to warn about.
-data Output { text: Text, left_out: List<Name> = [] }
+data Output { text: Text, names_left_out: List<Name> = [] }
 
 // A wanted skill's hours aren't a whole number of slots.
 data Uneven { message: Text }
@@ -83,8 +83,8 @@ fn Failure.report(self, message: Str) -> u8 {
   io.report(@exit_code, with_command_name(system.unquoted_line(message)))
 }
 
-fn warn_of(left_out: [Name]) {
-  for name in left_out {
+fn warn_of(names: [Name]) {
+  for name in names {
     Log.line(with_command_name("no slot is left for {system.unquoted_line("{name}")}"))
   }
 }
@@ -125,11 +125,11 @@ fn Request.output(self, market: Market, outcome: Outcome, bookings: Bookings) ->
     result.text == booking_report.write(market, outcome, bookings)
   }
 
-  // With --everyone, the warnings are for those who book nothing. Otherwise there are none.
+  // With --everyone, the warnings are for those who are left out. Otherwise there are none.
   claim if @is_for_everyone {
-    result.left_out == bookings.with_nothing().map(at => market.charities[at].name)
+    result.names_left_out == bookings.left_out().map(at => market.charities[at].name)
   } else {
-    result.left_out.is_empty()
+    result.names_left_out.is_empty()
   }
 
   Output {
@@ -138,7 +138,11 @@ fn Request.output(self, market: Market, outcome: Outcome, bookings: Bookings) ->
     } else {
       booking_report.write(market, outcome, bookings)
     },
-    left_out: if @is_for_everyone { booking_report.names_left_out(market, bookings) } else { [] },
+    names_left_out: if @is_for_everyone {
+      booking_report.names_left_out(market, bookings)
+    } else {
+      []
+    },
   }
 }
 
@@ -201,7 +205,7 @@ fn run(file: cli.FileOrDash?, job: Job) -> u8 {
       from == file
         and input.utf8() is some(text)
         and io.printed() == output_for(text, job).text
-        and any warn_of(names) returned _ { names == output_for(text, job).left_out }
+        and any warn_of(names) returned _ { names == output_for(text, job).names_left_out }
     }
   }
 
@@ -234,7 +238,7 @@ fn run(file: cli.FileOrDash?, job: Job) -> u8 {
     return Failure.lost_output.report("the output is incomplete: {e}")
   }
 
-  warn_of(output.left_out)
+  warn_of(output.names_left_out)
   0
 }
 

@@ -1,9 +1,12 @@
 // Chooses which cells of a table to round up, so that no row or column changes its total.
 //
+// The last column holds each row's *spare*. A row may *avoid* its spare, and is then *left out* if
+// that's rounded up. booking.stet says what these mean for a charity.
+//
 // Each row and column is a *line*, which needs some number of its cells rounded up. A *path* runs
 // from line to line through the cells where they cross. It leaves a row through a cell that's down,
 // and a column through one that's up, so flipping all its cells changes only the lines at its ends.
-// Paths first give each line the number that it needs, and next bring down as many *avoided* cells
+// Paths first give each line the number that it needs, and next bring down as many avoided spares
 // as they can. Then each cell in turn goes up if a path leads from its column back to its row, and
 // is closed to later paths.
 import big { Nat }
@@ -15,12 +18,13 @@ part proofs/avoiding, proofs/rounding
 
 pub data Cell { row: Size, column: Size }
 
-// A cell holds `parts[row][column] / whole`, which is less than 1. If `avoids_last[row]`, then that
-// row's last cell is avoided, which means that it should be rounded down.
-pub data Table { whole: Positive, columns: Size, parts: List<List<Nat>>, avoids_last: List<Bool> }
+// A cell holds `parts[row][column] / whole`, which is less than 1.
+pub data Table { whole: Positive, columns: Size, parts: List<List<Nat>>, avoids_spare: List<Bool> }
   where columns > 0
-    and avoids_last.size == parts.size
+    and avoids_spare.size == parts.size
     and every row in parts { row.size == columns }
+
+pub fn Table.spare_column(self) -> Size { @columns - 1 }
 
 pub spec fn Table.part(self, row: Int, column: Int) -> Int {
   claim result >= 0
@@ -96,17 +100,17 @@ pub spec fn Table.is_rounded_by(self, is_up: [List<Bool>]) -> Bool {
 
 pub spec data Rival { is_up: List<List<Bool>> }
 
-pub spec fn Table.avoids(self, row: Int) -> Bool { 0 <= row < @parts.size and @avoids_last[row] }
+pub spec fn Table.avoids(self, row: Int) -> Bool { 0 <= row < @parts.size and @avoids_spare[row] }
 
-// How many avoided cells are rounded up.
-pub spec fn Table.misses(self, is_up: [List<Bool>]) -> Int {
+// How many rows have an avoided spare that's rounded up.
+pub spec fn Table.left_out_count(self, is_up: [List<Bool>]) -> Int {
   range_list(0, @parts.size)
-    .sum(row => if @avoids(row) { mark(is_up, row, @columns - 1) } else { 0 })
+    .sum(row => if @avoids(row) { mark(is_up, row, @spare_column()) } else { 0 })
 }
 
-pub spec fn Table.has_fewest_misses(self, is_up: [List<Bool>]) -> Bool {
+pub spec fn Table.leaves_fewest_out(self, is_up: [List<Bool>]) -> Bool {
   every rival: Rival {
-    if @is_rounded_by(rival.is_up) { @misses(is_up) <= @misses(rival.is_up) }
+    if @is_rounded_by(rival.is_up) { @left_out_count(is_up) <= @left_out_count(rival.is_up) }
   }
 }
 
@@ -118,13 +122,13 @@ pub spec fn agree(a: [List<Bool>], b: [List<Bool>], order: [Cell], count: Int) -
   }
 }
 
-// The cell at this position goes up if any rounding with no more misses has it up after the same
-// earlier choices.
+// The cell at this position goes up if any rounding that leaves no more rows out has it up after
+// the same earlier choices.
 pub spec fn Table.is_up_if_it_can(self, is_up: [List<Bool>], order: [Cell], at: Int) -> Bool {
   opaque
   0 <= at < order.size and every rival: Rival {
     if @is_rounded_by(rival.is_up)
-        and @misses(rival.is_up) <= @misses(is_up)
+        and @left_out_count(rival.is_up) <= @left_out_count(is_up)
         and agree(rival.is_up, is_up, order, at) {
       mark(rival.is_up, order[at].row, order[at].column)
         <= mark(is_up, order[at].row, order[at].column)
@@ -289,7 +293,7 @@ fn Grid.raise(edit self, cell: Cell, steps: [Step?], table: ProofOnly<Table>) {
   proof one_mark_changes(flipped, @is_up, @rows(), @columns(), cell.row, cell.column)
 }
 
-// Finds a row that was reached, and whose last cell could go up in place of an avoided one.
+// Finds a row that was reached, and whose spare could go up in place of an avoided one.
 fn Grid.find_stand_in(self, table: Table, steps: [Step?]) -> Size? {
   proved require @fits(table) and steps.size == @crossings.size
   claim if result is some(row) {
@@ -298,48 +302,48 @@ fn Grid.find_stand_in(self, table: Table, steps: [Step?]) -> Size? {
     every row in 0..@rows() { not @is_stand_in(table, steps, row) }
   }
 
-  last = table.columns - 1
-  for row, is_avoided in table.avoids_last {
+  spare = table.spare_column()
+  for row, is_avoided in table.avoids_spare {
     if is_avoided or steps[row] is none { continue }
-    if not @is_up[row][last] and not table.parts[row][last].is_zero() { return row }
+    if not @is_up[row][spare] and not table.parts[row][spare].is_zero() { return row }
   }
 
   none
 }
 
-// Brings down avoided cells until no more can go, and returns the search that found that. Only they
-// are open in the last column, so each path from it starts by bringing one down.
+// Brings down avoided spares until no more can go, and returns the search that found that. Only
+// they are open in the spare column, so each path from it starts by bringing one down.
 fn Grid.lower_avoided(edit self, table: Table) -> List<Step?> {
   proved require @is_open_to_avoid(table) and table.is_rounded_by(@is_up)
   claim @is_open_to_avoid(table) and table.is_rounded_by(@is_up)
   claim result.size == @crossings.size and table.is_blocked(@is_up, result)
 
-  last = table.columns - 1
+  spare = table.spare_column()
   loop {
     invariant @is_open_to_avoid(table) and table.is_rounded_by(@is_up)
     decreases table.stand_ins_left(@is_up)
 
-    steps = @search(@line_of_column(last))
+    steps = @search(@line_of_column(spare))
     row = @find_stand_in(table, steps) else {
       proof @ends_blocked(table, steps)
       return steps
     }
 
     spec before = self
-    @raise(Cell { row, column: last }, steps, proof_only(table))
-    proof @uses_a_stand_in(before, table, Cell { row, column: last })
+    @raise(Cell { row, column: spare }, steps, proof_only(table))
+    proof @uses_a_stand_in(before, table, Cell { row, column: spare })
   }
 }
 
-// The cell has just one of its lines among those that were reached. Here the last column counts as
-// two: the avoided cells, which were reached, and the others, which weren't.
+// The cell has just one of its lines among those that were reached. Here the spare column counts as
+// two: the avoided spares, which were reached, and the others, which weren't.
 fn is_on_edge(table: Table, steps: [Step?], row: Size, column: Size) -> Bool {
   proved require row < table.parts.size and column < table.columns
   proved require steps.size == table.parts.size + table.columns
   claim result == (table.outwardness(steps, row, column) != 0)
 
-  is_column_reached = if column == table.columns - 1 {
-    table.avoids_last[row]
+  is_column_reached = if column == table.spare_column() {
+    table.avoids_spare[row]
   } else {
     steps[table.parts.size + column] is not none
   }
@@ -347,20 +351,26 @@ fn is_on_edge(table: Table, steps: [Step?], row: Size, column: Size) -> Bool {
   is_column_reached != (steps[row] is not none)
 }
 
-// Leaves as few avoided cells up as it can, and closes the cells on the edge of its last search,
-// since flipping one would add to them. Which avoided cells stay up is left to the later choices.
+// Leaves as few rows out as it can, and closes the cells on the edge of its last search, since
+// flipping one would leave more out. Which rows those are is up to the later choices.
+//
+// If no row avoids its spare, as without --everyone, this changes nothing: the search reaches no
+// row, so no cell is flipped and none is on the edge.
 fn Grid.avoid(edit self, table: Table) {
   proved require @is_open_for(table) and table.is_rounded_by(@is_up)
-  claim @fits(table) and table.is_rounded_by(@is_up) and table.has_fewest_misses(@is_up)
+  claim @fits(table) and table.is_rounded_by(@is_up) and table.leaves_fewest_out(@is_up)
   claim every rival: Rival {
     if table.is_rounded_by(rival.is_up) {
-      @is_kept_by(rival.is_up) == (table.misses(rival.is_up) <= table.misses(@is_up))
+      @is_kept_by(rival.is_up)
+        == (table.left_out_count(rival.is_up) <= table.left_out_count(@is_up))
     }
   }
 
+  // Closing the other spares makes each path start by bringing down an avoided one. That's done on
+  // a copy, since the later choices may still flip those spares, and only its rounding is kept.
   var trial = copy self
-  for row, is_avoided in table.avoids_last {
-    if not is_avoided { trial.is_open[row][table.columns - 1] = false }
+  for row, is_avoided in table.avoids_spare {
+    if not is_avoided { trial.is_open[row][table.spare_column()] = false }
   }
 
   steps = trial.lower_avoided(table)
@@ -377,7 +387,7 @@ fn Grid.avoid(edit self, table: Table) {
 
   @is_up = take trial.is_up
   @is_open = is_open
-  proof @keeps_fewest_misses(table, steps)
+  proof @keeps_fewest_out(table, steps)
 }
 
 // Rounds an open cell up if the other open ones can make up for that, and closes it either way.
@@ -464,14 +474,14 @@ fn first_rounding(table: Table, open_cells: [Cell]) -> Grid {
   grid
 }
 
-// Returns which cells are rounded up. As few of them as possible are avoided ones. Given that, each
+// Returns which cells are rounded up. As few rows as possible are left out. Given that, each cell
 // in the order goes up if it can, given those before it.
 pub fn choose(table: Table, order: [Cell]) -> List<List<Bool>> {
   proved require table.is_valid() and table.is_listed_by(order)
   claim terminates
   claim never panics except ["deep recursion"]
   claim result.size == table.parts.size and every row in result { row.size == table.columns }
-  claim table.is_rounded_by(result) and table.has_fewest_misses(result)
+  claim table.is_rounded_by(result) and table.leaves_fewest_out(result)
   claim every at in 0..order.size { table.is_up_if_it_can(result, order, at) }
 
   var grid = first_rounding(table, order)
@@ -480,8 +490,8 @@ pub fn choose(table: Table, order: [Cell]) -> List<List<Bool>> {
     // The grid is always a whole rounding, and the cells that are done never change again.
     invariant grid.fits(table) and table.is_rounded_by(grid.is_up)
 
-    // No path through the open cells changes how many avoided cells are up.
-    invariant table.has_fewest_misses(grid.is_up) and grid.has_settled(table, order, done)
+    // No path through the open cells changes how many rows are left out.
+    invariant table.leaves_fewest_out(grid.is_up) and grid.has_settled(table, order, done)
 
     spec before = grid
     grid.settle(cell, proof_only(table))

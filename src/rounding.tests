@@ -5,7 +5,7 @@ fn table_of(whole: Int, parts: [List<Int>], avoiding: [Int] = []) -> Table {
     whole: Nat.from_u64(u64(whole)),
     columns: parts[0].size,
     parts: parts.map(row => row.map(part => Nat.from_u64(u64(part)))),
-    avoids_last: List.filled_by(parts.size, row => avoiding.has(row)),
+    avoids_spare: List.filled_by(parts.size, row => avoiding.has(row)),
   }
 }
 
@@ -32,13 +32,13 @@ test "a table of zeros stays as it is" {
   expect choose(table_of(5, [[0, 0]]), []) == [[false, false]]
 }
 
-test "an avoided cell stays down, even if it's first in the order" {
+test "an avoided spare stays down, even if it's first in the order" {
   halves: List<List<Int>> = [[1, 1], [1, 1]]
   order = cells_above_zero(halves).reversed()
   expect choose(table_of(2, halves, avoiding: [1]), order) == [[false, true], [true, false]]
 }
 
-test "if an avoided cell has to go up, the order says which" {
+test "if an avoided spare has to go up, the order says which" {
   thirds: List<List<Int>> = [[1, 2], [1, 2], [1, 2]]
   table = table_of(3, thirds, avoiding: [1, 2])
   var order = cells_above_zero(thirds)
@@ -58,7 +58,7 @@ fn random_parts(edit rng: random.Rng, rows: Int, columns: Int, whole: Int) -> Li
   parts + [List.filled_by(columns, column => (-parts.sum(row => row[column])).floor_mod(whole))]
 }
 
-// Tries every rounding, from the most preferred down, and picks the first with the fewest misses.
+// Tries every rounding, from the most preferred down, and picks the first that leaves fewest out.
 fn best_of_all(
   whole: Int,
   parts: [List<Int>],
@@ -75,9 +75,9 @@ fn best_of_all(
     if change.all(row => row.sum() == 0)
         and every column in 0..parts[0].size { change.sum(row => row[column]) == 0 } {
       is_up = change.map(row => row.map(amount => amount > 0))
-      misses = avoiding.count(row => is_up[row].last() == true)
-      if misses == 0 { return is_up }
-      if misses < (best?.0 else Int.max_value()) { best = (misses, is_up) }
+      left_out = avoiding.count(row => is_up[row].last() == true)
+      if left_out == 0 { return is_up }
+      if left_out < (best?.0 else Int.max_value()) { best = (left_out, is_up) }
     }
   }
 
@@ -95,7 +95,7 @@ test "agrees with trying every rounding" (seed: u64, rows: Side, columns: Side, 
   expect choose(table_of(whole, parts), order) == best_of_all(whole, parts, order)
 }
 
-test "avoids as many cells as trying every rounding does" (seed: u64, rows: Side, whole: Whole) {
+test "avoids as many spares as trying every rounding does" (seed: u64, rows: Side, whole: Whole) {
   var rng = random.new(seed), avoiding = List<Int>()
   parts = random_parts(edit rng, rows, each(2, 3), whole)
   var order = cells_above_zero(parts)
@@ -106,4 +106,19 @@ test "avoids as many cells as trying every rounding does" (seed: u64, rows: Side
 
   expect choose(table_of(whole, parts, avoiding), order)
     == best_of_all(whole, parts, order, avoiding)
+}
+
+test "if no row avoids its spare, avoiding changes nothing" (
+  seed: u64,
+  rows: Side,
+  columns: Side,
+  whole: Whole,
+) {
+  var rng = random.new(seed)
+  parts = random_parts(edit rng, rows, columns, whole)
+  table = table_of(whole, parts)
+  first = first_rounding(table, cells_above_zero(parts))
+  var grid = copy first
+  grid.avoid(table)
+  expect grid == first
 }

@@ -1,15 +1,16 @@
-// Why no rounding has fewer misses, once a search from the last column finds no stand-in.
+// Why no rounding leaves fewer rows out, once a search from the spare column finds no stand-in.
 //
-// No cell on the edge of what that search reached can be flipped to help. Any other rounding has
-// one more miss for each cell of the edge in which it differs.
+// No cell on the edge of what that search reached can be flipped to help. Any other rounding leaves
+// one more row out for each cell of the edge in which it differs.
 part of rounding
 
-// The cells that aren't 0 are open, except for those of the last column that aren't avoided.
+// The cells that aren't 0 are open, except for the spares that aren't avoided.
 spec fn Grid.is_open_to_avoid(self, table: Table) -> Bool {
   @fits(table) and every row in 0..@rows() {
     every column in 0..@columns() {
-      mark(@is_open, row, column)
-        == one_if(table.part(row, column) > 0 and (column < table.columns - 1 or table.avoids(row)))
+      mark(@is_open, row, column) == one_if(
+        table.part(row, column) > 0 and (column < table.spare_column() or table.avoids(row))
+      )
     }
   }
 }
@@ -17,32 +18,36 @@ spec fn Grid.is_open_to_avoid(self, table: Table) -> Bool {
 spec fn Grid.is_stand_in(self, table: Table, steps: [Step?], row: Int) -> Bool {
   not table.avoids(row)
     and distance_to(steps, row) >= 0
-    and mark(@is_up, row, table.columns - 1) < min(1, table.part(row, table.columns - 1))
+    and mark(@is_up, row, table.spare_column()) < min(1, table.part(row, table.spare_column()))
 }
 
 spec fn Table.stand_ins_left(self, is_up: [List<Bool>]) -> Int {
   claim result >= 0
 
   range_list(0, @parts.size)
-    .sum(row => one_if(not @avoids(row) and mark(is_up, row, @columns - 1) == 0))
+    .sum(row => one_if(not @avoids(row) and mark(is_up, row, @spare_column()) == 0))
 }
 
 proof fn Grid.uses_a_stand_in(self, before: Grid, table: Table, cell: Cell) {
   require @is_open_to_avoid(table), @has_raised(before, cell)
-  require cell.row < @rows(), cell.column == table.columns - 1, not table.avoids(cell.row)
+  require cell.row < @rows(), cell.column == table.spare_column(), not table.avoids(cell.row)
   require mark(before.is_up, cell.row, cell.column) == 0
   claim table.stand_ins_left(@is_up) < table.stand_ins_left(before.is_up)
 
   sum_differs_at(
     range_list(0, table.parts.size),
     cell.row,
-    row => one_if(not table.avoids(row) and mark(@is_up, row, table.columns - 1) == 0),
-    row => one_if(not table.avoids(row) and mark(before.is_up, row, table.columns - 1) == 0),
+    row => one_if(not table.avoids(row) and mark(@is_up, row, table.spare_column()) == 0),
+    row => one_if(not table.avoids(row) and mark(before.is_up, row, table.spare_column()) == 0),
   )
 }
 
 spec fn Table.is_column_reached(self, steps: [Step?], row: Int, column: Int) -> Bool {
-  if column == @columns - 1 { @avoids(row) } else { distance_to(steps, @parts.size + column) >= 0 }
+  if column == @spare_column() {
+    @avoids(row)
+  } else {
+    distance_to(steps, @parts.size + column) >= 0
+  }
 }
 
 // It's 1 if only the cell's row was reached, -1 if only its column was, and otherwise 0.
@@ -63,7 +68,7 @@ spec fn Table.is_blocked(self, is_up: [List<Bool>], steps: [Step?]) -> Bool {
 
 proof fn Grid.ends_blocked(self, table: Table, steps: [Step?]) {
   require @is_open_to_avoid(table), steps.size == @crossings.size, @is_closed(steps)
-  require distance_to(steps, @rows() + table.columns - 1) >= 0
+  require distance_to(steps, @rows() + table.spare_column()) >= 0
   require every row in 0..@rows() { not @is_stand_in(table, steps, row) }
   claim table.is_blocked(@is_up, steps)
 }
@@ -107,15 +112,15 @@ spec fn Table.gain(
   }
 }
 
-// Each column keeps its total, so the only gain is in the avoided cells.
-proof fn Table.gains_are_misses(self, from: [List<Bool>], to: [List<Bool>], steps: [Step?]) {
+// Each column keeps its total, so the only gain is in the avoided spares.
+proof fn Table.gains_leave_rows_out(self, from: [List<Bool>], to: [List<Bool>], steps: [Step?]) {
   require @is_rounded_by(from), @is_rounded_by(to)
   claim range_list(0, @parts.size)
       .sum(r => range_list(0, @columns).sum(c => @gain(from, to, steps, r, c)))
-    == @misses(to) - @misses(from)
+    == @left_out_count(to) - @left_out_count(from)
 
-  (rows, last) = (range_list(0, @parts.size), @columns - 1)
-  prove every c in 0..last { rows.sum(r => @gain(from, to, steps, r, c)) == 0 } by {
+  (rows, spare) = (range_list(0, @parts.size), @spare_column())
+  prove every c in 0..spare { rows.sum(r => @gain(from, to, steps, r, c)) == 0 } by {
     prove in_column(to, @parts.size, c) == in_column(from, @parts.size, c)
     weight = one_if(distance_to(steps, @parts.size + c) >= 0)
     lemmas.sum_of_weighted_difference(
@@ -128,8 +133,9 @@ proof fn Table.gains_are_misses(self, from: [List<Bool>], to: [List<Bool>], step
     )
   }
 
-  prove rows.sum(r => @gain(from, to, steps, r, last)) == @misses(to) - @misses(from)
-  prove range_list(0, last).sum(c => rows.sum(r => @gain(from, to, steps, r, c))) == 0
+  prove rows.sum(r => @gain(from, to, steps, r, spare))
+    == @left_out_count(to) - @left_out_count(from)
+  prove range_list(0, spare).sum(c => rows.sum(r => @gain(from, to, steps, r, c))) == 0
   sum_by_rows_or_columns(
     rows,
     range_list(0, @columns),
@@ -152,10 +158,10 @@ spec fn Table.breach(
     - if distance_to(steps, row) >= 0 { mark(to, row, column) - mark(from, row, column) } else { 0 }
 }
 
-proof fn Table.breaches_are_misses(self, from: [List<Bool>], to: [List<Bool>], steps: [Step?]) {
+proof fn Table.breaches_leave_rows_out(self, from: [List<Bool>], to: [List<Bool>], steps: [Step?]) {
   require @is_rounded_by(from), @is_rounded_by(to), @is_blocked(from, steps)
-  claim @misses(from) <= @misses(to)
-  claim (@misses(from) == @misses(to)) == every r in 0..@parts.size {
+  claim @left_out_count(from) <= @left_out_count(to)
+  claim (@left_out_count(from) == @left_out_count(to)) == every r in 0..@parts.size {
     every c in 0..@columns {
       @outwardness(steps, r, c) == 0 or mark(to, r, c) == mark(from, r, c)
     }
@@ -193,16 +199,16 @@ proof fn Table.breaches_are_misses(self, from: [List<Bool>], to: [List<Bool>], s
     }
   }
 
-  @gains_are_misses(from, to, steps)
+  @gains_leave_rows_out(from, to, steps)
   each_cell_is_zero(
     @parts.size,
     @columns,
     (r, c) => @breach(from, to, steps, r, c),
-    @misses(to) - @misses(from),
+    @left_out_count(to) - @left_out_count(from),
   )
 }
 
-proof fn Grid.keeps_fewest_misses(self, table: Table, steps: [Step?]) {
+proof fn Grid.keeps_fewest_out(self, table: Table, steps: [Step?]) {
   require @fits(table), table.is_rounded_by(@is_up), table.is_blocked(@is_up, steps)
   require every row in 0..@rows() {
     every column in 0..@columns() {
@@ -213,10 +219,11 @@ proof fn Grid.keeps_fewest_misses(self, table: Table, steps: [Step?]) {
 
   claim every rival: Rival {
     if table.is_rounded_by(rival.is_up) {
-      table.misses(@is_up) <= table.misses(rival.is_up)
-        and @is_kept_by(rival.is_up) == (table.misses(rival.is_up) == table.misses(@is_up))
+      table.left_out_count(@is_up) <= table.left_out_count(rival.is_up)
+        and @is_kept_by(rival.is_up)
+          == (table.left_out_count(rival.is_up) == table.left_out_count(@is_up))
     }
   } by {
-    table.breaches_are_misses(@is_up, rival.is_up, steps)
+    table.breaches_leave_rows_out(@is_up, rival.is_up, steps)
   }
 }

@@ -423,7 +423,7 @@ proof fn Bookings.follows_order(
       every skill in 0..outcome.prices.size {
         if other.slot == @slot
             and other.keeps_rules(outcome)
-            and (not is_for_everyone or other.left_out(outcome) <= @left_out(outcome))
+            and (not is_for_everyone or other.left_out_count(outcome) <= @left_out_count(outcome))
             and @agrees_before(other, outcome, charity, skill) {
           other.count(charity, skill) <= @count(charity, skill)
         }
@@ -432,8 +432,8 @@ proof fn Bookings.follows_order(
   } by {
     other.comes_from_rounding(outcome, table)
     rival = other.as_rival(outcome, table)
-    @misses_are_left_out(outcome, table, is_up, is_for_everyone)
-    other.misses_are_left_out(outcome, table, rival.is_up, is_for_everyone)
+    @counts_left_out_alike(outcome, table, is_up, is_for_everyone)
+    other.counts_left_out_alike(outcome, table, rival.is_up, is_for_everyone)
     if order.find_where(cell => cell.row == charity and cell.column == skill) is some(at) {
       prove every earlier in 0..at { is_before(table, order[earlier], order[at]) }
       prove rounding.agree(rival.is_up, is_up, order, at)

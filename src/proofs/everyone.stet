@@ -1,4 +1,4 @@
-// The charities that book nothing are those whose avoided spare is rounded up.
+// The charities that are left out are those whose avoided spare is rounded up.
 part of booking
 
 spec fn avoids_small(outcome: Outcome, slot: Amount, table: Table, is_for_everyone: Bool) -> Bool {
@@ -53,7 +53,7 @@ proof fn Bookings.spare_leaves_out(
   )
 }
 
-proof fn Bookings.misses_are_left_out(
+proof fn Bookings.counts_left_out_alike(
   self,
   outcome: Outcome,
   table: Table,
@@ -62,12 +62,12 @@ proof fn Bookings.misses_are_left_out(
 ) {
   require is_table_of(outcome, @slot, table), @is_marked_by(outcome, is_up)
   require table.is_rounded_by(is_up), avoids_small(outcome, @slot, table, is_for_everyone)
-  claim table.misses(is_up)
-    == if is_for_everyone { @left_out(outcome) - shareless(outcome, @slot) } else { 0 }
+  claim table.left_out_count(is_up)
+    == if is_for_everyone { @left_out_count(outcome) - shareless(outcome, @slot) } else { 0 }
 
   if is_for_everyone {
     prove every charity in 0..outcome.hours.size {
-      (if table.avoids(charity) { mark(is_up, charity, table.columns - 1) } else { 0 })
+      (if table.avoids(charity) { mark(is_up, charity, table.spare_column()) } else { 0 })
         == (if @of_charity(outcome, charity) == 0 { 1 } else { 0 })
           - (if shares_of_charity(outcome, @slot, charity) == 0 { 1 } else { 0 })
     } by {
@@ -79,16 +79,16 @@ proof fn Bookings.misses_are_left_out(
 proof fn Bookings.follows_avoiding(self, outcome: Outcome, table: Table, is_up: [List<Bool>]) {
   require is_table_of(outcome, @slot, table), @is_marked_by(outcome, is_up)
   require table.is_rounded_by(is_up), avoids_small(outcome, @slot, table, true)
-  require table.has_fewest_misses(is_up)
+  require table.leaves_fewest_out(is_up)
   claim @leaves_fewest_out(outcome)
 
   prove every other: Bookings {
     if other.slot == @slot and other.keeps_rules(outcome) {
-      @left_out(outcome) <= other.left_out(outcome)
+      @left_out_count(outcome) <= other.left_out_count(outcome)
     }
   } by {
     other.comes_from_rounding(outcome, table)
-    other.misses_are_left_out(outcome, table, other.as_rival(outcome, table).is_up, true)
+    other.counts_left_out_alike(outcome, table, other.as_rival(outcome, table).is_up, true)
   }
 }
 
@@ -96,7 +96,7 @@ proof fn Bookings.follows_avoiding(self, outcome: Outcome, table: Table, is_up: 
 proof fn Bookings.chooses_alike(self, plain: Bookings, outcome: Outcome, charity: Int, skill: Int) {
   require plain.slot == @slot, @keeps_rules(outcome), plain.keeps_rules(outcome)
   require @is_preferred(outcome, true), plain.is_preferred(outcome, false)
-  require plain.left_out(outcome) <= @left_out(outcome)
+  require plain.left_out_count(outcome) <= @left_out_count(outcome)
   require 0 <= charity < outcome.hours.size, 0 <= skill < outcome.prices.size
   claim @count(charity, skill) == plain.count(charity, skill)
   decreases (one_slot(outcome, @slot) - leftover(outcome, @slot, charity, skill), charity, skill)

@@ -177,12 +177,12 @@ spec fn Grid.has_raised(self, before: Grid, cell: Cell) -> Bool {
     }
 }
 
-// The closed cells rule out just the roundings that have more misses or made another choice.
+// The closed cells rule out just the roundings that leave more rows out or made another choice.
 spec fn Grid.has_settled(self, table: Table, order: [Cell], count: Int) -> Bool {
   (every rival: Rival {
     if table.is_rounded_by(rival.is_up) {
       @is_kept_by(rival.is_up)
-        == (table.misses(rival.is_up) <= table.misses(@is_up)
+        == (table.left_out_count(rival.is_up) <= table.left_out_count(@is_up)
           and agree(rival.is_up, @is_up, order, count))
     }
   }) and every at in 0..count { table.is_up_if_it_can(@is_up, order, at) }
@@ -433,7 +433,7 @@ proof fn Grid.stays_down(self, before: Grid, table: Table, steps: [Step?], cell:
 proof fn Grid.settles_one_more(self, before: Grid, table: Table, order: [Cell], done: Int) {
   require 0 <= done < order.size, table.is_listed_by(order)
   require before.fits(table), table.is_rounded_by(before.is_up), table.is_rounded_by(@is_up)
-  require table.has_fewest_misses(before.is_up)
+  require table.leaves_fewest_out(before.is_up)
   require before.has_settled(table, order, done), @has_closed(before, order[done])
   require every rival: Rival {
     if table.is_rounded_by(rival.is_up) and before.is_kept_by(rival.is_up) {
@@ -442,9 +442,9 @@ proof fn Grid.settles_one_more(self, before: Grid, table: Table, order: [Cell], 
     }
   }
 
-  claim table.has_fewest_misses(@is_up) and @has_settled(table, order, done + 1)
+  claim table.leaves_fewest_out(@is_up) and @has_settled(table, order, done + 1)
 
-  prove table.misses(@is_up) == table.misses(before.is_up)
+  prove table.left_out_count(@is_up) == table.left_out_count(before.is_up)
   prove agree(@is_up, before.is_up, order, done)
   prove every at in 0..done { table.is_up_if_it_can(@is_up, order, at) }
 
