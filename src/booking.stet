@@ -12,11 +12,12 @@
 // small charities' rows *avoid* their spares, and the rounding then brings as many of those down as
 // it can.
 import big { Nat }
-import ./clearing { Outcome, given_out, is_wanted, item, price, received }
+import ./clearing { Outcome, given_out, is_wanted, price, received }
 import ./fraction { Fraction, Positive }
 import ./market { Amount, Market }
 import ./lemmas
 import ./rounding { Cell, Rival, Table, in_column, in_row, lists, mark }
+import ./naturals { item }
 
 part proofs/booking, proofs/everyone
 
@@ -178,7 +179,7 @@ pub fn Bookings.total_hours(self, charity: Size) -> Fraction {
     @slot.below(),
   )
 
-  Fraction.whole(rounding.total(@slots[charity])).mul(@slot)
+  Fraction.whole(naturals.sum(@slots[charity])).mul(@slot)
 }
 
 // Returns the charities that book nothing, in the sheet's order.
@@ -251,7 +252,7 @@ fn leftovers_of(outcome: Outcome, slot: Amount, charity: Size, whole: Positive) 
     item(parts, skill) == leftover(outcome, slot, charity, skill)
   }
 
-  sum = rounding.total(parts)
+  sum = naturals.sum(parts)
   prove sum.value() == leftovers_of_charity(outcome, slot, charity)
   spare = whole.checked_sub(divide(sum, whole).remainder)
     else panic("a remainder is less than its divisor")
@@ -269,7 +270,7 @@ fn is_small(outcome: Outcome, slot: Amount, charity: Size, whole: Positive) -> B
     skill => item(outcome.hours[charity], skill),
     skill => share(outcome, slot, charity, skill),
   )
-  rounding.total(outcome.hours[charity]).mul(slot.denominator).compare(whole) < 0
+  naturals.sum(outcome.hours[charity]).mul(slot.denominator).compare(whole) < 0
 }
 
 fn leftover_table(outcome: Outcome, slot: Amount, is_for_everyone: Bool) -> Table {

@@ -3,6 +3,7 @@
 import big { Nat }
 import ./fraction { Fraction, Positive }
 import ./market { Market }
+import ./naturals { item }
 
 // An hour of a skill costs `prices[skill] / denominator` points, and a charity receives
 // `hours[charity][skill] / denominator` hours of it.
@@ -32,12 +33,6 @@ pub fn Outcome.cost_of(self, charity: Size, skill: Size) -> Fraction {
 }
 
 // A spec function needs a value for every input, so these are 0 outside the market.
-pub spec fn item(numbers: [Nat], at: Int) -> Int {
-  claim result >= 0
-
-  if 0 <= at < numbers.size { numbers[at].value() } else { 0 }
-}
-
 pub spec fn rating(market: Market, charity: Int, skill: Int) -> Int {
   claim result >= 0
 

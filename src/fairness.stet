@@ -1,11 +1,10 @@
 // Proves that no charity loses by letting the market choose its hours.
 import big { Nat }
-import ./clearing {
-  Outcome, clears, is_as_good, item, price, rating, received, spends_budget, spent,
-}
+import ./clearing { Outcome, clears, is_as_good, price, rating, received, spends_budget, spent }
 import ./fraction { Positive }
 import ./lemmas
 import ./market { Market }
+import ./naturals { item }
 
 // A bundle has some hours of each skill, as numerators over some denominator.
 pub spec fn usefulness(market: Market, charity: Int, bundle: [Nat]) -> Int {

@@ -10,9 +10,9 @@
 // as they can. Then each cell in turn goes up if a path leads from its column back to its row, and
 // is closed to later paths.
 import big { Nat }
-import ./clearing { item }
 import ./fraction { Positive }
 import ./lemmas
+import ./naturals { item }
 
 part proofs/avoiding, proofs/rounding
 
@@ -414,22 +414,13 @@ fn Grid.settle(edit self, cell: Cell, table: ProofOnly<Table>) {
   @raise(cell, steps, table)
 }
 
-pub fn total(numbers: [Nat]) -> Nat {
-  claim result.value() == range_list(0, numbers.size).sum(at => item(numbers, at))
-
-  var sum = Nat.zero()
-  for number in numbers { sum = sum.add(number) }
-
-  sum
-}
-
 // How many of a line's cells have to be rounded up.
 fn quota(parts: [Nat], whole: Positive) -> Size {
   proved require every at in 0..parts.size { item(parts, at) < whole.value() }
   claim result == range_list(0, parts.size).sum(at => item(parts, at)) / whole.value()
 
   proof sum_bounds(range_list(0, parts.size), at => item(parts, at), 0, whole.value())
-  count = (total(parts).div_rem(whole) else panic("a whole isn't 0")).quotient
+  count = (naturals.sum(parts).div_rem(whole) else panic("a whole isn't 0")).quotient
   Size(count.to_u64() else panic("each part is less than 1"))
 }
 
