@@ -23,9 +23,7 @@ import ./proofs/bidding {
   free_usefulness, has_tie, is_cut_if_emptied, is_fair_rate, is_free, is_ready, is_rise, opened,
   stay_best, takes_free_skills, ties_at, unreached,
 }
-import ./proofs/books {
-  hours, is_as_good, is_bidding, is_cleared, is_fair, is_paid_for, stays_as_good, unit,
-}
+import ./proofs/books { hours, is_as_good, is_bidding, is_cleared, is_fair, stays_as_good, unit }
 import ./proofs/forest { contains, is_attached, is_within }
 import ./proofs/ledger {
   Ledger, branch_cost, branches_cost_something, cost_beyond, gain, growth, is_raised, loss,

@@ -77,14 +77,12 @@ pub spec fn fits(market: Market, outcome: Outcome) -> Bool {
 // A charity spends exactly its budget.
 pub spec fn spends_budget(budget: Fraction, outcome: Outcome, charity: Int) -> Bool {
   denominator = outcome.denominator.value()
-  spent(outcome, charity) * budget.denominator.value()
-    == budget.numerator.value() * (denominator * denominator)
+  spent(outcome, charity) * budget.below() == budget.above() * (denominator * denominator)
 }
 
 // Every hour of a skill is given out exactly once.
 pub spec fn is_fully_taken(offered: Fraction, outcome: Outcome, skill: Int) -> Bool {
-  given_out(outcome, skill) * offered.denominator.value()
-    == offered.numerator.value() * outcome.denominator.value()
+  given_out(outcome, skill) * offered.below() == offered.above() * outcome.denominator.value()
 }
 
 // The first skill gives the charity at least as much usefulness per point as the other.

@@ -24,8 +24,8 @@ pub spec fn can_afford(
   denominator: Nat,
 ) -> Bool {
   0 <= charity < market.charities.size
-    and cost(outcome, bundle) * market.charities[charity].budget.denominator.value()
-      <= market.charities[charity].budget.numerator.value()
+    and cost(outcome, bundle) * market.charities[charity].budget.below()
+      <= market.charities[charity].budget.above()
         * (outcome.denominator.value() * denominator.value())
 }
 
@@ -58,8 +58,8 @@ pub proof fn no_better_buy(
       outcome.denominator.value(),
       rating(market, charity, bought),
       price(outcome, bought),
-      budget.numerator.value(),
-      budget.denominator.value(),
+      budget.above(),
+      budget.below(),
     )
   }
 }
@@ -67,20 +67,18 @@ pub proof fn no_better_buy(
 // No charity would rather have the hours of one whose budget is no larger.
 pub proof fn no_envy(market: Market, outcome: Outcome, charity: Size, other: Size) {
   require clears(market, outcome), charity < market.charities.size, other < market.charities.size
-  require market.charities[other].budget.numerator.value()
-      * market.charities[charity].budget.denominator.value()
-    <= market.charities[charity].budget.numerator.value()
-      * market.charities[other].budget.denominator.value()
+  require market.charities[other].budget.above() * market.charities[charity].budget.below()
+    <= market.charities[charity].budget.above() * market.charities[other].budget.below()
   claim usefulness(market, charity, outcome.hours[other])
     <= usefulness(market, charity, outcome.hours[charity])
 
   (mine, theirs) = (market.charities[charity].budget, market.charities[other].budget)
   prove cost(outcome, outcome.hours[other]) == spent(outcome, other)
   lemmas.ratios_are_ordered(
-    mine.numerator.value(),
-    mine.denominator.value(),
-    theirs.numerator.value(),
-    theirs.denominator.value(),
+    mine.above(),
+    mine.below(),
+    theirs.above(),
+    theirs.below(),
     spent(outcome, other),
     outcome.denominator.value() * outcome.denominator.value(),
   )

@@ -126,30 +126,24 @@ pub fn Fraction.div(self, other: Fraction) -> Fraction {
 
 // Returns the least denominator that all of these can be written over.
 pub fn common_denominator(fractions: [Fraction]) -> Positive {
-  claim every fraction in fractions { divides(fraction.denominator.value(), result.value()) }
+  claim every fraction in fractions { divides(fraction.below(), result.value()) }
 
   var common: Nat = one()
   for at, fraction in fractions {
     invariant common.value() > 0
-    invariant every earlier in fractions[..at] {
-      divides(earlier.denominator.value(), common.value())
-    }
+    invariant every earlier in fractions[..at] { divides(earlier.below(), common.value()) }
 
     shared = divisors.gcd(common, fraction.denominator)
-    proof divisors.reduces_to_lowest_terms(
-      common.value(),
-      fraction.denominator.value(),
-      shared.value(),
-    )
+    proof divisors.reduces_to_lowest_terms(common.value(), fraction.below(), shared.value())
     missing = divide_exactly(fraction.denominator, shared)
     prove every earlier in fractions[..at] {
-      divides(earlier.denominator.value(), common.value() * missing.value())
+      divides(earlier.below(), common.value() * missing.value())
     } by {
-      divisors.divides_multiple(earlier.denominator.value(), common.value(), missing.value())
+      divisors.divides_multiple(earlier.below(), common.value(), missing.value())
     }
 
     proof divisors.multiple_is_divided(
-      fraction.denominator.value(),
+      fraction.below(),
       common.value() / shared.value(),
       common.value() * missing.value(),
     )
@@ -161,9 +155,9 @@ pub fn common_denominator(fractions: [Fraction]) -> Positive {
 
 // Returns the numerator that this has when it's written over a multiple of its denominator.
 pub fn Fraction.numerator_over(self, denominator: Nat) -> Nat {
-  proved require divides(@denominator.value(), denominator.value())
+  proved require divides(@below(), denominator.value())
   claim result.value() * @below() == @above() * denominator.value()
 
-  proof divisors.divides_multiple(@denominator.value(), denominator.value(), @numerator.value())
+  proof divisors.divides_multiple(@below(), denominator.value(), @above())
   divide_exactly(denominator.mul(@numerator), @denominator)
 }

@@ -1,5 +1,5 @@
 // Small facts that several proofs share.
-import ./clearing { Outcome, clears, given_out, is_as_good, price, rating, received }
+import ./clearing { Outcome, clears, is_as_good, price, rating, received }
 import ./market { Market }
 
 // If a/b >= c/d and c/d >= e/f, then a/b >= e/f.

@@ -14,6 +14,8 @@ pub fn first_received(market: Market, outcome: Outcome, charity: Size) -> Size {
   proved require clears(market, outcome) and charity < market.charities.size
   claim result < market.skills.size and received(outcome, charity, result) > 0
 
+  prove clearing.spends_budget(market.charities[charity].budget, outcome, charity)
+  prove clearing.spent(outcome, charity) > 0
   outcome.hours[charity].find_where(hours => not hours.is_zero())
     else panic("a charity spends its budget on something")
 }
@@ -28,9 +30,9 @@ pub fn usefulness_per_point(
   require not outcome.prices[skill].is_zero()
 
   // The result times the price is the rating.
-  claim result.numerator.value()
+  claim result.above()
       * (price(outcome, skill) * market.charities[charity].rating_denominator.value())
-    == rating(market, charity, skill) * outcome.denominator.value() * result.denominator.value()
+    == rating(market, charity, skill) * outcome.denominator.value() * result.below()
 
   buyer = market.charities[charity]
   Fraction(
@@ -56,9 +58,8 @@ pub fn why_not(
 
   claim if result is :worse_value(break_even) {
     not is_as_good(market, outcome, charity, skill, bought)
-      and break_even.numerator.value()
-          * (rating(market, charity, bought) * outcome.denominator.value())
-        == rating(market, charity, skill) * price(outcome, bought) * break_even.denominator.value()
+      and break_even.above() * (rating(market, charity, bought) * outcome.denominator.value())
+        == rating(market, charity, skill) * price(outcome, bought) * break_even.below()
   }
 
   ratings = market.charities[charity].ratings

@@ -1,7 +1,6 @@
 // Writes an outcome for people to read.
 import unicode
 import ./clearing { Outcome }
-import ./fraction { Fraction }
 import ./lemmas
 import ./market { Market }
 import ./numerals { show, with_unit }

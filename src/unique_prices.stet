@@ -20,51 +20,6 @@ pub spec fn same_prices(first: Outcome, second: Outcome) -> Bool {
   }
 }
 
-// The markets differ only in that one charity's ratings are multiplied by `times / over`. A change
-// of its `rating_denominator` just multiplies them by another number, so that's left free.
-pub spec fn is_rescaled(before: Market, after: Market, who: Int, times: Int, over: Int) -> Bool {
-  times > 0
-    and over > 0
-    and after.skills == before.skills
-    and after.charities.size == before.charities.size
-    and every charity in 0..before.charities.size {
-      after.charities[charity].budget == before.charities[charity].budget
-        and every skill in 0..before.skills.size {
-          if charity == who {
-            rating(after, charity, skill) * over == rating(before, charity, skill) * times
-          } else {
-            rating(after, charity, skill) == rating(before, charity, skill)
-          }
-        }
-    }
-}
-
-// Multiplying all of one charity's ratings by the same number changes no price.
-pub proof fn scaling_changes_no_price(
-  before: Market,
-  after: Market,
-  who: Int,
-  times: Int,
-  over: Int,
-  first: Outcome,
-  second: Outcome,
-) {
-  require is_rescaled(before, after, who, times, over), clears(before, first), clears(after, second)
-  claim same_prices(first, second)
-
-  prove every charity in 0..before.charities.size { rates_alike(before, after, charity) } by {
-    factor = if charity == who {
-      Ratio { above: times, below: over }
-    } else {
-      Ratio { above: 1, below: 1 }
-    }
-
-    prove is_scaled_by(before, after, charity, factor)
-  }
-
-  prices_follow_preferences(before, after, first, second)
-}
-
 pub spec fn is_scaled_by(before: Market, after: Market, charity: Int, factor: Ratio) -> Bool {
   factor.above > 0 and factor.below > 0 and every skill in 0..before.skills.size {
     rating(after, charity, skill) * factor.below == rating(before, charity, skill) * factor.above
@@ -85,6 +40,7 @@ pub spec fn are_alike(before: Market, after: Market) -> Bool {
     }
 }
 
+// The scale of a charity's ratings changes no price. scaled_sheets.stet says so of a sheet's row.
 pub proof fn prices_follow_preferences(
   before: Market,
   after: Market,
@@ -222,8 +178,8 @@ proof fn dearer_skill_earns_extra(market: Market, first: Outcome, second: Outcom
       price(second, skill),
       given_out(second, skill),
       second.denominator.value(),
-      offered.numerator.value(),
-      offered.denominator.value(),
+      offered.above(),
+      offered.below(),
     )
   }
 }
@@ -284,8 +240,8 @@ proof fn spends_the_same(market: Market, first: Outcome, second: Outcome, charit
   lemmas.ratios_are_equal(
     spent(first, charity),
     unit(first),
-    budget.numerator.value(),
-    budget.denominator.value(),
+    budget.above(),
+    budget.below(),
     spent(second, charity),
     unit(second),
   )

@@ -13,7 +13,6 @@ import ./ledger {
   Ledger, all_cost_something, gain, growth, is_raised, is_rerouted_by, loss, new_points,
   outlay_after_rise, rise_takes_new_points, takings_after_rise, who_gains_and_loses,
 }
-import ../lemmas
 import ../links { Branch, Links }
 import ../market { Market }
 import ./progress { all_surpluses }

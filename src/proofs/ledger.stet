@@ -1,6 +1,6 @@
 // An auction's prices and spending as whole numbers over one denominator, so that a proof can add
 // them up, and what a rise does to them. All of this is for proofs.
-import ./forest { contains, is_attached, is_tree, source }
+import ./forest { contains, is_tree, source }
 import ../lemmas
 import ../links { Branch, Links }
 

@@ -6,7 +6,6 @@
 // surplus. There are only so many choices.
 import ./forest { Side }
 import ./ledger { Ledger }
-import ../lemmas
 
 // How many choices among the first charities and skills have a surplus, if `extra` is added to it.
 pub spec fn surpluses(ledger: Ledger, root: Int, charities: Int, skills: Int, extra: Int) -> Int {
