@@ -107,6 +107,7 @@ fn Auction.step(edit self, newcomer: Size, unspent: Fraction) -> Fraction {
   group = @links.group_of(newcomer)
   nearest = @nearest_alternative(group)
   if nearest is some(found) and found.times.compare(found.over) == 0 {
+    // The alternative already ties, so a link to it leads to one of the charity's best values.
     prove ties_at(@market, @links, @ledger, found.charity, found.bought, found.skill, 1, 1)
     @links.add(found.charity, found.skill, Fraction.zero())
     proof bidding.new_link_keeps_books(

@@ -130,7 +130,6 @@ pub fn common_denominator(fractions: [Fraction]) -> Positive {
 
   var common: Nat = one()
   for at, fraction in fractions {
-    invariant common.value() > 0
     invariant every earlier in fractions[..at] { divides(earlier.below(), common.value()) }
 
     shared = divisors.gcd(common, fraction.denominator)

@@ -151,7 +151,6 @@ fn rounded_decimal(number: Fraction) -> Text {
     units = scaled.div_rounded(denominator, :half_up) else panic("a denominator isn't 0")
     proof three_digits(units.value())
     if units.decimal().size >= significant_digits { return with_point(units.magnitude, places) }
-    proof mul_monotonic(1, number.above(), power(10, places))
     proof mul_monotonic(units.value(), 99, number.below())
     proof more_digits_are_more_bits(places - 2, number.below())
     prove places <= number.denominator.bit_length() + 2
@@ -167,10 +166,7 @@ pub fn show(number: Fraction) -> Text {
     is_fraction_and_rounding(result, number)
   }
 
-  if exact_decimal(number) is some(exact) {
-    proof ends_if_written(exact, number)
-    return exact
-  }
+  if exact_decimal(number) is some(exact) { return exact }
 
   "{number.numerator.decimal()}/{number.denominator.decimal()} (about {rounded_decimal(number)})"
 }

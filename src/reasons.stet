@@ -14,7 +14,6 @@ pub fn first_received(market: Market, outcome: Outcome, charity: Size) -> Size {
   proved require clears(market, outcome) and charity < market.charities.size
   claim result < market.skills.size and received(outcome, charity, result) > 0
 
-  prove clearing.spends_budget(market.charities[charity].budget, outcome, charity)
   prove clearing.spent(outcome, charity) > 0
   outcome.hours[charity].find_where(hours => not hours.is_zero())
     else panic("a charity spends its budget on something")

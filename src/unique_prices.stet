@@ -161,7 +161,6 @@ proof fn dearer_skill_earns_extra(market: Market, first: Outcome, second: Outcom
 
   if is_dearer(first, second, skill) {
     prove is_settled(market, first, skill) and is_settled(market, second, skill)
-    prove is_wanted(market, skill)
     lemmas.sum_of_weighted_difference(
       range_list(0, first.hours.size),
       unit(second) * price(first, skill),

@@ -207,10 +207,7 @@ fn Auction.highest_rise(
   all_in = unspent.div(total)
   proof @spends_all(newcomer, group, unspent, total, all_in)
   found = nearest else return all_in
-  to_tie = found.rise()
-  rise = fraction.least(all_in, to_tie)
-  proof @lesser_is_highest(newcomer, group, found, all_in, to_tie, rise)
-  rise
+  fraction.least(all_in, found.rise())
 }
 
 // How much more the link holds than a rise by this share would take from it, times a denominator.
@@ -259,11 +256,11 @@ fn Auction.affordable_rise(
 
   var rise = copy most
   for (charity, skill), cost in rerouted {
-    invariant rise.above() > 0 and not most.is_less(rise)
     invariant every link, _ in rerouted {
       _rest.has(link) or margin(@ledger, group, rise, link.0, link.1) >= 0
     }
 
+    // The rise is only ever lowered to one that empties a link.
     invariant rise == most
       or any link, _ in rerouted { margin(@ledger, group, rise, link.0, link.1) == 0 }
 

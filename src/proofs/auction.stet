@@ -84,7 +84,6 @@ proof fn Auction.rate_is_affordable(
 
   budget = @market.charities[newcomer].budget
   affordable.divides_alike(budget, whole, usefulness, units, unit(@market))
-  fraction.compares(affordable, whole, units, rate, rate.above(), rate.below())
 }
 
 // If no skill that it wants is free, the newcomer starts with an empty link to its best buy.
@@ -135,7 +134,6 @@ proof fn Auction.follows_opening(
   (had, paid) = (whole * below * was.ledger.scale, above * units * was.ledger.scale)
   prove @point() == was.ledger.scale * below * unit(@market)
   budget.restate(whole, unit(@market), had, @point())
-  spent.restate(above * units, below * unit(@market), paid, @point())
   mul_monotonic(above * units, whole * below, was.ledger.scale)
   @pays(newcomer, budget, had, spent, paid)
 }
@@ -153,7 +151,6 @@ proof fn Auction.pays(self, newcomer: Int, funds: Fraction, had: Int, spent: Fra
   require books.unspent(@market, @ledger, newcomer) == had - paid, paid <= had
   claim @is_bidding_after(newcomer, funds, spent)
 
-  fraction.compares(funds, had, @point(), spent, paid, @point())
   prove every rest: Fraction {
     if rest.is_difference(funds, spent) { rest.is_ratio(had - paid, @point()) }
   } by {

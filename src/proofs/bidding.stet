@@ -620,13 +620,6 @@ proof fn raised_link(
       is_as_good(market, now, charity, skill, other)
     } by {
       prove now.price(other) == was.price(other) * growth(group, other, above, below)
-      if contains(group, other) or not contains(group, skill) {
-        mul_monotonic(
-          growth(group, skill, above, below),
-          growth(group, other, above, below),
-          was.price(other),
-        )
-      }
     }
   }
 }

@@ -472,8 +472,6 @@ proof fn counts_alike(market: Market, outcome: Outcome, slot: Amount, skill: Int
     (given, denominator) = (given_out(outcome, skill), outcome.denominator.value())
     if count * one_slot(outcome, slot) == given * slot.below() {
       hours.restate(given, denominator, count * slot.above(), slot.below())
-    } else if hours.is_ratio(count * slot.above(), slot.below()) {
-      fraction.compares(hours, given, denominator, hours, count * slot.above(), slot.below())
     }
   }
 }

@@ -303,12 +303,6 @@ proof fn budget_is_spent(
   prove unspent(market, ledger, charity) == 0
   prove (spent(outcome, charity) * unit(market)) * ledger.scale
     == (budget(market, charity) * (d * d)) * ledger.scale
-  market.charities[charity].budget.restate(
-    budget(market, charity),
-    unit(market),
-    spent(outcome, charity),
-    d * d,
-  )
 }
 
 proof fn skill_is_settled(

@@ -140,6 +140,5 @@ proof fn carries_on(
     == a * limbs_value(x[..at + 1]) + b * limbs_value(y[..min(at + 1, y.size)])
 
   big.value_after_push(limbs, limb)
-  big.prefix_value_step(x, at)
   if at < y.size { big.prefix_value_step(y, at) }
 }

@@ -45,7 +45,6 @@ pub proof fn Fraction.divides_alike(self, a: Fraction, x: Int, b: Fraction, y: I
   claim @is_ratio(x, y)
 
   @divides(a, x, u, b, y, u)
-  @restate(x * u, u * y, x, y)
 }
 
 pub proof fn compares(a: Fraction, x: Int, u: Int, b: Fraction, y: Int, v: Int) {

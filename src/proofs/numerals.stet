@@ -62,11 +62,6 @@ proof fn more_digits_are_more_bits(places: Int, number: Int) {
   if places > 0 { more_digits_are_more_bits(places - 1, number / 2) }
 }
 
-proof fn ends_if_written(text: [u8], number: Fraction) {
-  require is_exact_decimal(text, number)
-  claim decimals_end(number)
-}
-
 proof fn never_ends(number: Fraction, enough: Int) {
   require number.below() < power(2, enough),
     (number.above() * power(10, enough)) % number.below() != 0
@@ -91,11 +86,6 @@ proof fn few_places_are_enough(above: Int, below: Int, places: Int, enough: Int)
     (factor, other) = if below % 2 == 0 { (2, 5) } else { (5, 2) }
     (next_above, next_below) = (above * other, below / factor)
     few_places_are_enough(next_above, next_below, places - 1, enough - 1)
-    divisors.multiple_is_divided(
-      below,
-      next_above * power(10, enough - 1) / next_below,
-      above * power(10, enough),
-    )
   } else {
     tens_are_in_the_other(below, times, above * power(10, places - 1))
     few_places_are_enough(above, below, places - 1, enough)

@@ -21,30 +21,6 @@ proof fn Auction.spends_all(
   all_in.has_sign_of(left, needed)
 }
 
-proof fn Auction.lesser_is_highest(
-  self,
-  newcomer: Int,
-  group: [Branch],
-  found: Alternative,
-  all_in: Fraction,
-  to_tie: Fraction,
-  rise: Fraction,
-) {
-  spec left = books.unspent(@market, @ledger, newcomer)
-  spec needed = new_points(@ledger, group, group.size)
-  spec (times, over) = (found.times.value(), found.over.value())
-
-  require all_in.is_ratio(left, needed), all_in.above() > 0
-  require to_tie.is_ratio(times - over, over), times > over
-  require rise == all_in or rise == to_tie, not all_in.is_less(rise), not to_tie.is_less(rise)
-
-  claim @is_highest_rise(newcomer, group, found, rise)
-
-  to_tie.has_sign_of(times - over, over)
-  fraction.compares(all_in, left, needed, rise, rise.above(), rise.below())
-  fraction.compares(to_tie, times - over, over, rise, rise.above(), rise.below())
-}
-
 proof fn Auction.empties_link(
   self,
   newcomer: Int,
@@ -69,11 +45,6 @@ proof fn Auction.empties_link(
   bidding.moves_on_link(@market, @links, @ledger, newcomer, group, charity, skill)
   emptying.divides_alike(points, paid, cost, lost, @point())
   emptying.has_sign_of(paid, lost)
-  prove every rise: Fraction {
-    emptying.is_less(rise) or margin(@ledger, group, rise, charity, skill) >= 0
-  } by {
-    fraction.compares(emptying, paid, lost, rise, rise.above(), rise.below())
-  }
 }
 
 proof fn lower_rise_keeps_margins(
@@ -152,10 +123,6 @@ proof fn Auction.lower_rise_is_safe(
   (left, needed) =
     (books.unspent(@market, @ledger, newcomer), new_points(@ledger, group, group.size))
   lemmas.ratios_are_ordered(left, needed, most.above(), most.below(), above, below)
-  if nearest is some(found) {
-    (times, over) = (found.times.value(), found.over.value())
-    lemmas.ratios_are_ordered(times - over, over, most.above(), most.below(), above, below)
-  }
 
   @rise_is_safe(group, nearest, above, below)
 }
@@ -273,10 +240,8 @@ proof fn Auction.follows_rise(
   bidding.rise_keeps_books(
     @market, was.links, was.ledger, @links, @ledger, newcomer, group, above, below,
   )
-  prove @ledger.scale == was.ledger.scale * below
   prove @point() == was.point() * below
   spent.multiplies(total, needed, was.point(), rise, above, below)
-  unspent.restate(left, was.point(), below * left, @point())
   @pays(newcomer, unspent, below * left, spent, needed * above)
 }
 
@@ -309,8 +274,6 @@ proof fn Auction.rise_gets_ahead(
   if rise != most {
     prove every link, _ in rerouted {
       margin(was.ledger, group, rise, link.0, link.1) != 0 or not is_within(was.links, @links)
-    } by {
-      prove is_cut_if_emptied(was.links, was.ledger, @links, group, above, below, link.0, link.1)
     }
   } else if nearest is some(found) and found.gap(rise) == 0 and is_within(was.links, @links) {
     was.limit_is_a_tie(self, newcomer, group, found, above, below)
