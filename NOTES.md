@@ -2,8 +2,8 @@
 
 ## Open questions about the spec
 - **Should a warning spell a name that begins with `{"` as the bookings do?** Rule 7 says so, but on
-  standard error Stet escapes that brace, so a charity named `{"a` is warned of as `\x7b"a`. The last
-  ticket allowed no change to any message, so it's still that way.
+  standard error Stet escapes that brace, so a charity named `{"a` is warned of as `\x7b"a`. This came
+  to light while tidying, when no message was allowed to change, so it's still that way.
 
 ## Rules that must always hold
 The first five are about the market's exact shares. Bookings round those, which can move a charity

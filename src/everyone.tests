@@ -1,5 +1,5 @@
 // Tests --everyone through the whole command: what it books, and whom it warns of.
-import server/scenarios { CommandResult, run_command }
+import server/scenarios { CommandResult, run_command, write_file }
 import ./command { with_tool }
 
 // The bookings.
@@ -136,6 +136,23 @@ test "--everyone changes nothing if every charity books something" with scenario
   with_tool(() => {
     expect run_command(each("--book 1", "--book 1 --everyone"), input: input)
       == CommandResult { stdout: bookings }
+  })
+}
+
+const autumn: [u8] = embed "../examples/autumn.csv"
+
+test "the README's example" with scenarios {
+  header = "charity,skill,slots,hours\n"
+  with_tool(() => {
+    write_file("autumn.csv", autumn)
+    expect run_command("--book 1 --csv autumn.csv").stdout
+      == "{header}Hospice,design,6,6\nCity Farm,design,5,5\nLibrary,design,1,1\n"
+    expect run_command("--book 1 --everyone --csv autumn.csv").stdout
+      == "{header}Hospice,design,5,5\nCity Farm,design,5,5\nLibrary,design,1,1\nZoo,design,1,1\n"
+    expect run_command("--book 4 --everyone --csv autumn.csv") == CommandResult {
+      stdout: "{header}Hospice,design,1,4\nCity Farm,design,1,4\nLibrary,design,1,4\n",
+      stderr: no_slot_for("Zoo"),
+    }
   })
 }
 
